@@ -1,0 +1,15 @@
+# Notes
+
+## Open questions
+- **What do the sensors really send?** SPEC.md gives no wire format, so README.md defines one: fields are packed most significant bit first, and each frame has its own time in whole seconds. Check that against the firmware.
+- **Is a frame that's longer than its fields an error?** SPEC.md only rejects one that's too short, so the spare bits are ignored. A sensor that names a version with too few fields goes unnoticed.
+- **Should rejected frames be kept?** They aren't. The reply lists them, so a sensor that used a version before it was registered has to send those frames again.
+
+## What must always hold
+1. A reading is exactly what the sensor sent: the number whose w-bit form is the field's bits, at any offset, times the field's scale with no rounding.
+2. A signed field keeps its sign, and an unsigned field is never negative.
+3. Each frame is decoded with the version in effect at its place in the batch, never a later one, and a version never changes once it's registered.
+4. A frame whose fields would run past its end leaves no readings at all, and doesn't cost the other frames theirs.
+5. A sensor's key only uploads that sensor's readings, and once it's revoked it stores nothing more.
+6. A batch is stored whole or not at all, and a retry with the same idempotency key isn't stored twice.
+7. A search or a download has every reading that matches, once, and no others.
