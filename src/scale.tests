@@ -1,0 +1,27 @@
+fn scaled(raw: Raw, scale: Str) -> Text {
+  (Scale.read(scale) else panic("that's a scale")).apply(raw)
+}
+
+expect scaled(3, "0.1") == "0.3"
+expect scaled(-1, "0.0625") == "-0.0625"
+expect scaled(0, "0.25") == "0.00"
+expect scaled(-7, "1e3") == "-7000"
+expect scaled(5, "0.50") == "2.5"
+
+test "the largest readings lose no digits" {
+  expect scaled(18_446_744_073_709_551_615, "0.000000000000000001") == "18.446744073709551615"
+  expect scaled(18_446_744_073_709_551_615, "9223372036854775807")
+    == "170141183460469231704017187605319778305"
+  expect scaled(-9_223_372_036_854_775_808, "9223372036854775807")
+    == "-85070591730234615856620279821087277056"
+}
+
+test "a scale that isn't positive, or would have to be rounded, is refused" {
+  expect Scale.read(each("0", "-1", "-0.5", "1e-19", "1e19", "1.0000000000000000001", "", "NaN"))
+    is none
+}
+
+test "a saved scale reads back as the same number" (scale: Scale) {
+  read_back = Scale.read("{scale}") else panic("a scale can be read")
+  expect decimal.Unbounded.read("{read_back}") == decimal.Unbounded.read("{scale}")
+}
