@@ -1,0 +1,108 @@
+// Turns a batch's records into readings. The markers say which schema each frame has.
+
+must only panic explicitly
+
+import json { Json }
+import ./batch { Frame, Record }
+import ./bits { Raw }
+import ./schema { Field, FieldName, Version }
+
+pub type Schemas = Map<Version, List<Field>>
+
+// `value` is `raw` times the field's scale, in decimal.
+pub data Reading { field: FieldName, raw: Raw, value: Text }
+pub data DecodedFrame { version: Version, unix_seconds: u32, readings: List<Reading> }
+
+pub type Rejection = no_marker | unknown_version | too_short
+pub Rejection is Json
+
+// A rejected frame has no readings, so nothing can store a part of one.
+pub type Outcome = decoded(DecodedFrame) | rejected(Rejection)
+
+// Returns an outcome for each frame, in order.
+pub fn decode(records: [Record], schemas: Schemas) -> List<Outcome> {
+  claim are_outcomes_of(result, records, schemas)
+
+  var outcomes = List<Outcome>(), version: Version? = none
+  for at, record in records {
+    invariant version == last_marker(records[..at])
+    invariant are_outcomes_of(outcomes, records[..at], schemas)
+
+    match record {
+      :marker(next) => version = next
+      :frame(frame) => outcomes.push(decode_frame(frame, version, schemas))
+    }
+  }
+
+  outcomes
+}
+
+fn decode_frame(frame: Frame, in_effect: Version?, schemas: Schemas) -> Outcome {
+  claim is_outcome_of(result, frame, in_effect, schemas)
+
+  version = in_effect else return :rejected(:no_marker)
+  fields = schemas.get(version) else return :rejected(:unknown_version)
+  raws = schema.unpack(fields, frame.payload) else return :rejected(:too_short)
+  readings = List.filled_by(fields.size, at => {
+    Reading { field: fields[at].name, raw: raws[at], value: fields[at].scale.apply(raws[at]) }
+  })
+
+  :decoded(DecodedFrame { version, unix_seconds: frame.unix_seconds, readings })
+}
+
+// ## What a batch means
+
+// Each frame is judged by the records before it alone, so no later marker can reach it.
+spec fn are_outcomes_of(outcomes: [Outcome], records: [Record], schemas: Schemas) -> Bool {
+  last = records.last() else return outcomes.size == 0
+  earlier = records[..records.size - 1]
+  :frame(frame) = last else return are_outcomes_of(outcomes, earlier, schemas)
+  outcome = outcomes.last() else return false
+  is_outcome_of(outcome, frame, last_marker(earlier), schemas)
+    and are_outcomes_of(outcomes[..outcomes.size - 1], earlier, schemas)
+}
+
+spec fn last_marker(records: [Record]) -> Version? {
+  match try records.last() {
+    :marker(version) => version
+    :frame(_) => last_marker(records[..records.size - 1])
+  }
+}
+
+spec fn is_outcome_of(
+  outcome: Outcome,
+  frame: Frame,
+  in_effect: Version?,
+  schemas: Schemas,
+) -> Bool {
+  version = in_effect else return outcome is :rejected(:no_marker)
+  fields = schemas.get(version) else return outcome is :rejected(:unknown_version)
+  if not schema.fits(fields, frame.payload) { return outcome is :rejected(:too_short) }
+  :decoded(decoded) = outcome else return false
+  decoded.version == version
+    and decoded.unix_seconds == frame.unix_seconds
+    and decoded.readings.size == fields.size
+    and every at, reading in decoded.readings {
+      reading.field == fields[at].name
+        and schema.is_value_of_field(reading.raw, fields, at, frame.payload)
+        and reading.value == fields[at].scale.apply(reading.raw)
+    }
+}
+
+// Whatever follows in a batch, it can't change how the frames before it are decoded.
+pub proof fn later_records_change_nothing(
+  outcomes: [Outcome],
+  earlier: [Record],
+  later: [Record],
+  schemas: Schemas,
+) {
+  require are_outcomes_of(outcomes, earlier + later, schemas)
+  claim any count in 0..=outcomes.size { are_outcomes_of(outcomes[..count], earlier, schemas) }
+
+  if later.last() is some(last) {
+    kept = if last is :frame(_) { outcomes[..outcomes.size - 1] } else { outcomes }
+    later_records_change_nothing(kept, earlier, later[..later.size - 1], schemas)
+  } else {
+    prove are_outcomes_of(outcomes[..outcomes.size], earlier, schemas)
+  }
+}
