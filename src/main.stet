@@ -22,7 +22,7 @@ fn add_routes(edit router: http.Router<Text>) {
 
 // DATABASE_URL names the database, and HOSTS lists the names that the server answers to. ADMIN_NAME
 // and ADMIN_PASSWORD add the first admin.
-fn main() {
+pub fn main() {
   system.private_file_modes()
   host = settings.host("HOST") else "127.0.0.1"
   port = settings.port("PORT") else 8080

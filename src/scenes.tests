@@ -1,0 +1,43 @@
+// Helpers for tests that run the real server beside an empty database, on a simulated network and
+// clock.
+import json
+import keys { FakeKeys }
+import server/db { Schema }
+import server/scenarios { Reply, TestClient, anonymous, as_user }
+import server/test_db
+import ./database
+import ./main
+
+// The test database accepts any client, so its password is empty.
+pub fn test_keys() -> FakeKeys { FakeKeys.with_keys([("DATABASE_URL", "".bytes)]) }
+
+pub fn with_server(scene: fn()) {
+  test_db.run(
+    main.main,
+    database.Migrations.steps,
+    settings: ["ADMIN_NAME=admin", "ADMIN_PASSWORD={password_of("admin")}"],
+    scene,
+  )
+}
+
+pub fn password_of(name: Str) -> Text { "the password of {name}" }
+
+pub fn try_login(name: Str, password: Str) -> Reply {
+  anonymous().post("/login", json.object().put("name", name).put("password", password).finish())
+}
+
+pub fn session_of(name: Str) -> TestClient {
+  as_user(name).with_login(try_login(name, password_of(name)))
+}
+
+pub fn try_adding(by: TestClient, name: Str, role: Str) -> Reply {
+  by.post(
+    "/people",
+    json.object().put("name", name).put("password", password_of(name)).put("role", role).finish(),
+  )
+}
+
+pub fn hire(name: Str, role: Str) -> TestClient {
+  expect try_adding(session_of("admin"), name, role).status() == 201
+  session_of(name)
+}
