@@ -2,9 +2,13 @@
 // functions, so a handler can't reach a table without the right kind of caller.
 
 import json { Json }
+import sql
 import server/auth
 import server/http
 import server/members_sql
+import server/owned
+import server/tables
+import server/verbs
 
 // ## Callers
 
@@ -12,8 +16,27 @@ import server/members_sql
 pub type Role = operator | engineer | admin
 pub Role is Json
 
+// An engineer or an admin. Any person is a `SignedIn`, and only an admin is `Staff`.
+pub type Engineer = verbs.HasRole<Text, 1>
+claim Int(Role.engineer) == 1
+
 pub const accounts = members_sql.Accounts {}
 
 pub fn sign_in(request: http.SignInRequest) -> auth.SignIn<Text> {
   members_sql.identify_caller(request, accounts)
 }
+
+// ## Tables
+
+// Reads a list's `after` and `limit` from the query string.
+pub type Paging = owned.Wanted<100>
+
+pub type Versions {}
+
+Versions is tables.Shared {
+  name = "schema_version"
+  fixed = ["version", "fields"]
+}
+
+pub fn versions() -> sql.Rows<Versions> { Versions.rows().read_only() }
+pub fn versions_for(_: Engineer) -> sql.Writable<Versions, sql.Everyone> { Versions.rows() }

@@ -14,5 +14,9 @@ pub Migrations is db.Schema {
     idempotency_sql.create_table,
     members_sql.create_table,
     session_sql.create_table,
+    db.step(
+      "create_schema_version",
+      "create table schema_version (version integer primary key, fields jsonb not null)",
+    ),
   ]
 }

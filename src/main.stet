@@ -14,9 +14,11 @@ import server/session_sql
 import ./access { Role }
 import ./accounts
 import ./database
+import ./versions
 
 fn add_routes(edit router: http.Router<Text>) {
   accounts.add_routes(edit router)
+  versions.add_routes(edit router)
   router.health("/healthz", () => true)
 }
 

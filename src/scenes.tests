@@ -7,6 +7,7 @@ import server/scenarios { Reply, TestClient, anonymous, as_user }
 import server/test_db
 import ./database
 import ./main
+import ./schema { Field }
 
 // The test database accepts any client, so its password is empty.
 pub fn test_keys() -> FakeKeys { FakeKeys.with_keys([("DATABASE_URL", "".bytes)]) }
@@ -40,4 +41,8 @@ pub fn try_adding(by: TestClient, name: Str, role: Str) -> Reply {
 pub fn hire(name: Str, role: Str) -> TestClient {
   expect try_adding(session_of("admin"), name, role).status() == 201
   session_of(name)
+}
+
+pub fn try_registering(by: TestClient, version: Int, fields: List<Field>) -> Reply {
+  by.post("/schemas", json.object().put("version", version).put("fields", fields).finish())
 }

@@ -1,0 +1,52 @@
+// Engineers register schema versions. One is never changed or removed, since sensors in the field
+// may go on naming it.
+import error
+import json { Json }
+import sql { Row }
+import server/db { Page, Tx }
+import server/http { Created, SignedIn }
+import server/verbs { Verbs }
+import ./access { Engineer, Paging }
+import ./schema { Field, Version }
+
+pub fn add_routes(edit router: http.Router<Text>) {
+  router.change("POST /schemas", register)
+  router.read("GET /schemas", list)
+  router.read("GET /schemas/:version", show)
+}
+
+const max_fields = 500
+
+type Fields = List<Field> where 1 <= it.size <= max_fields
+
+data Registration is Json { version: Version, fields: Fields }
+data Registered is Json { version: Version }
+data Stored is Row { version: Version, fields: json.AsText<Fields> }
+
+fn Stored.shown(self) -> Registration { Registration { version: @version, fields: @fields.value } }
+
+fn register(engineer: Engineer, edit tx: Tx, new: Registration) -> Created<Registered> {
+  names = Set.of(new.fields.map(field => field.name))
+  error.check(
+    names.size == new.fields.size,
+    "two fields have the same name",
+    code: "repeated_field",
+  )
+
+  version = tx.execute_one<Version>("""
+    insert into {access.versions_for(engineer)} (version, fields)
+    values ({new.version}, {json.AsText(new.fields)})
+    on conflict (version) do nothing returning version
+    """)
+    else fail error.conflict("that version is registered already", code: "version_taken")
+  Created(Registered { version })
+}
+
+fn list(_: SignedIn<Text>, paging: Paging) -> Page<Registration> {
+  page = db.page<Stored>(access.versions(), "version", paging.page())
+  Page { items: page.items.map(Stored.shown), next: page.next }
+}
+
+fn show(_: SignedIn<Text>, version: Version) -> Registration {
+  error.found(db.one<Stored>("select * from {access.versions()} where version = {version}")).shown()
+}
