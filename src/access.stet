@@ -7,6 +7,7 @@ import server/auth
 import server/http
 import server/members_sql
 import server/owned
+import server/row_ids
 import server/tables
 import server/verbs
 
@@ -40,3 +41,18 @@ Versions is tables.Shared {
 
 pub fn versions() -> sql.Rows<Versions> { Versions.rows().read_only() }
 pub fn versions_for(_: Engineer) -> sql.Writable<Versions, sql.Everyone> { Versions.rows() }
+
+pub type Sensors {}
+
+Sensors is tables.Shared {
+  name = "sensor"
+  fixed = ["name"]
+}
+
+pub Sensors is row_ids.Table {
+  Key = Text
+  fn column() -> row_ids.Column { Sensors.whole().ids_in("name") }
+}
+
+pub fn sensors() -> sql.Rows<Sensors> { Sensors.rows().read_only() }
+pub fn sensors_for(_: Engineer) -> sql.Writable<Sensors, sql.Everyone> { Sensors.rows() }

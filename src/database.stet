@@ -1,4 +1,5 @@
 // The tables. Every statement in the program is checked against them.
+import server/api_keys_sql
 import server/db
 import server/idempotency_sql
 import server/members_sql
@@ -17,6 +18,11 @@ pub Migrations is db.Schema {
     db.step(
       "create_schema_version",
       "create table schema_version (version integer primary key, fields jsonb not null)",
+    ),
+    api_keys_sql.create_table,
+    db.step(
+      "create_sensor",
+      `create table sensor (name text collate "C" primary key, key_id text)`,
     ),
   ]
 }

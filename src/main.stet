@@ -14,11 +14,13 @@ import server/session_sql
 import ./access { Role }
 import ./accounts
 import ./database
+import ./sensors
 import ./versions
 
 fn add_routes(edit router: http.Router<Text>) {
   accounts.add_routes(edit router)
   versions.add_routes(edit router)
+  sensors.add_routes(edit router)
   router.health("/healthz", () => true)
 }
 

@@ -46,3 +46,7 @@ pub fn hire(name: Str, role: Str) -> TestClient {
 pub fn try_registering(by: TestClient, version: Int, fields: List<Field>) -> Reply {
   by.post("/schemas", json.object().put("version", version).put("fields", fields).finish())
 }
+
+pub fn try_issuing(by: TestClient, sensor: Str) -> Reply {
+  by.post("/sensors/{sensor}/key", json.object().put("password", password_of(by.name)).finish())
+}

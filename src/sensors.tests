@@ -1,0 +1,40 @@
+import keys
+import server/scenarios
+import ./scenes { hire, session_of, try_issuing, with_server }
+
+with scenarios, Keys, keys.KeyChecks = scenes.test_keys()
+
+test "an engineer adds a sensor, issues its key and revokes it" {
+  with_server(() => {
+    eve = hire("eve", "engineer")
+    expect eve.post("/sensors", `{"name":"north-1"}`).body == `{"name":"north-1","has_key":false}`
+    expect eve.post("/sensors", `{"name":"north-1"}`).status() == 409
+    expect eve.post("/sensors", `{"name":"../x"}`).status() == 400
+
+    expect eve.post("/sensors/north-1/key", `{"password":"a wrong guess"}`).status() == 403
+    expect try_issuing(eve, "north-1").text_at("key").starts_with("sensor_")
+    expect try_issuing(session_of("admin"), "north-1").status() == 201
+    expect eve.get("/sensors").json_at("items.0.has_key") == "true"
+
+    expect eve.delete("/sensors/north-1/key").status() == 204
+    expect eve.get("/sensors").json_at("items.0.has_key") == "false"
+  })
+}
+
+test "revoking the key of a misspelled sensor doesn't look like a success" {
+  with_server(() => {
+    admin = session_of("admin")
+    expect admin.delete("/sensors/nobody/key").status() == 404
+    expect try_issuing(admin, "nobody").status() == 404
+  })
+}
+
+test "an operator can't manage sensors" {
+  with_server(() => {
+    otto = hire("otto", "operator")
+    expect session_of("admin").post("/sensors", `{"name":"north"}`).status() == 201
+    expect otto.post("/sensors", `{"name":"south"}`).status() == 403
+    expect try_issuing(otto, "north").status() == 403
+    expect otto.delete("/sensors/north/key").status() == 403
+  })
+}
