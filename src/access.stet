@@ -3,7 +3,9 @@
 
 import json { Json }
 import sql
+import server/api_keys_sql
 import server/auth
+import server/db { Tx }
 import server/http
 import server/members_sql
 import server/owned
@@ -23,8 +25,18 @@ claim Int(Role.engineer) == 1
 
 pub const accounts = members_sql.Accounts {}
 
+// People and sensors both send a bearer token. A sensor's key only works on the routes that list
+// the kind "device".
 pub fn sign_in(request: http.SignInRequest) -> auth.SignIn<Text> {
-  members_sql.identify_caller(request, accounts)
+  by_key = api_keys_sql.by_api_key(request.bearer(), members_sql.account_of)
+  if by_key is :unknown { members_sql.identify_caller(request, accounts) } else { by_key }
+}
+
+// A sensor whose key is locked until the transaction ends, so it can't be revoked meanwhile.
+pub check Sensor { pub readonly name: Text }
+
+pub fn admit_sensor(edit tx: Tx, caller: http.SignedIn<Text>) -> Sensor {
+  Sensor { name: api_keys_sql.lock_device(edit tx, caller) }
 }
 
 // ## Tables
@@ -56,3 +68,10 @@ pub Sensors is row_ids.Table {
 
 pub fn sensors() -> sql.Rows<Sensors> { Sensors.rows().read_only() }
 pub fn sensors_for(_: Engineer) -> sql.Writable<Sensors, sql.Everyone> { Sensors.rows() }
+
+pub type Readings {}
+Readings is tables.Shared { name = "reading" }
+
+pub fn readings_from(sensor: Sensor) -> sql.Writable<Readings, sql.Everyone> {
+  Readings.rows().restrict_to("sensor = {sensor.name}")
+}

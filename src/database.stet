@@ -24,5 +24,18 @@ pub Migrations is db.Schema {
       "create_sensor",
       `create table sensor (name text collate "C" primary key, key_id text)`,
     ),
+    db.step(
+      "create_reading",
+      """
+        create table reading (
+          id bigint generated always as identity primary key,
+          sensor text collate "C" not null references sensor,
+          field text collate "C" not null,
+          time timestamptz not null,
+          version integer not null references schema_version,
+          raw numeric not null,
+          value numeric not null)
+        """,
+    ),
   ]
 }

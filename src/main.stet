@@ -15,12 +15,14 @@ import ./access { Role }
 import ./accounts
 import ./database
 import ./sensors
+import ./uploads
 import ./versions
 
 fn add_routes(edit router: http.Router<Text>) {
   accounts.add_routes(edit router)
   versions.add_routes(edit router)
   sensors.add_routes(edit router)
+  uploads.add_routes(edit router)
   router.health("/healthz", () => true)
 }
 

@@ -5,7 +5,9 @@ import keys { FakeKeys }
 import server/db { Schema }
 import server/scenarios { Reply, TestClient, anonymous, as_user }
 import server/test_db
+import ./batch { Record }
 import ./database
+import ./fixtures
 import ./main
 import ./schema { Field }
 
@@ -49,4 +51,17 @@ pub fn try_registering(by: TestClient, version: Int, fields: List<Field>) -> Rep
 
 pub fn try_issuing(by: TestClient, sensor: Str) -> Reply {
   by.post("/sensors/{sensor}/key", json.object().put("password", password_of(by.name)).finish())
+}
+
+pub fn with_new_key(by: TestClient, sensor: Str) -> TestClient {
+  as_user(sensor).with_header("authorization", "Bearer {try_issuing(by, sensor).text_at("key")}")
+}
+
+pub fn add_sensor(by: TestClient, name: Str) -> TestClient {
+  expect by.post("/sensors", json.object().put("name", name).finish()).status() == 201
+  with_new_key(by, name)
+}
+
+pub fn send(sensor: TestClient, records: [Record]) -> Reply {
+  sensor.call_with_bytes("POST", "/batches", fixtures.encode(records))
 }

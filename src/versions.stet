@@ -7,6 +7,8 @@ import server/db { Page, Tx }
 import server/http { Created, SignedIn }
 import server/verbs { Verbs }
 import ./access { Engineer, Paging }
+import ./batch { Record }
+import ./decoder { Schemas }
 import ./schema { Field, Version }
 
 pub fn add_routes(edit router: http.Router<Text>) {
@@ -49,4 +51,12 @@ fn list(_: SignedIn<Text>, paging: Paging) -> Page<Registration> {
 
 fn show(_: SignedIn<Text>, version: Version) -> Registration {
   error.found(db.one<Stored>("select * from {access.versions()} where version = {version}")).shown()
+}
+
+// Returns the schemas that a batch's markers name, apart from any that aren't registered.
+pub fn named_in(edit tx: Tx, records: [Record]) -> Schemas {
+  named =
+    records.filter_map(record => if record is :marker(version) { some(version) } else { none })
+  found = tx.all<Stored>("select * from {access.versions()} where version = any({named})")
+  Map.of(found, stored => (stored.version, stored.fields.value))
 }
