@@ -1,5 +1,6 @@
 import keys
-import server/scenarios { TestClient, anonymous }
+import tasks
+import server/scenarios { TestClient, anonymous, becomes_true, set_peer, wait }
 import server/test_db
 import ./fixtures { encode, frame, signed, unsigned }
 import ./scenes { add_sensor, send, session_of, try_registering, with_new_key, with_server }
@@ -77,5 +78,67 @@ test "only a sensor's current key uploads, and it does nothing else" {
     expect send(south, records).status() == 200
     expect send(with_new_key(admin, "north"), records).status() == 200
     expect stored() == ["north 1 1 level 5 5", "south 1 1 level 5 5", "north 1 1 level 5 5"]
+  })
+}
+
+const two_frames: List<Record> = [:marker(1), frame(1, [5]), frame(2, [6])]
+const two_readings: List<Text> = ["north 1 1 level 5 5", "north 2 1 level 6 6"]
+
+test "a batch is stored whole and once, whatever fails before its retry" {
+  set_time_limit(5m)
+  with_server(() => {
+    north = set_up().1.with_header("idempotency-key", "batch-1")
+    first = simulate(() => send(north, two_frames))
+    expect stored() == two_readings or (stored() == [] and first.end is not :status(200))
+    expect becomes_true(5m, () => send(north, two_frames).end is :status(200))
+    expect stored() == two_readings
+  })
+}
+
+test "a retry isn't stored again, even at the same time or with the next key" {
+  with_server(() => {
+    (admin, north) = set_up()
+    retrying = north.with_header("idempotency-key", "batch-1")
+    expect tasks.map_index(3, _ => send(retrying, two_frames).int_at("readings")) == [2, 2, 2]
+
+    next = with_new_key(admin, "north").with_header("idempotency-key", "batch-1")
+    expect send(next, two_frames).int_at("readings") == 2
+    expect stored() == two_readings
+  })
+}
+
+test "sensors that upload at once each get their own readings" {
+  with_server(() => {
+    (admin, north) = set_up()
+    clients = [north, add_sensor(admin, "south"), add_sensor(admin, "west")]
+    statuses = tasks.map_index(3, i => {
+      send(clients[i].with_header("idempotency-key", "same"), [:marker(1), frame(1, [u8(i)])])
+        .status()
+    })
+
+    expect statuses == [200, 200, 200]
+    expect stored().sorted() == ["north 1 1 level 0 0", "south 1 1 level 1 1", "west 1 1 level 2 2"]
+  })
+}
+
+test "an upload that races with a revocation is stored before that's answered, or never" {
+  set_time_limit(5m)
+  with_server(() => {
+    (admin, north) = set_up()
+    set_peer("sql", :slow(10ms))
+    lead = each(-60ms, -40ms, -30ms, -20ms, -10ms, 0ms, 10ms, 20ms, 30ms, 60ms)
+    (status, at_revocation) = tasks.all(
+      () => {
+        wait(max(-lead, 0s))
+        send(north, two_frames).status()
+      },
+      () => {
+        wait(max(lead, 0s))
+        expect admin.delete("/sensors/north/key").status() == 204
+        stored()
+      },
+    )
+    expect stored() == at_revocation
+    expect (status, at_revocation) == (200, two_readings) or (status, at_revocation) == (401, [])
   })
 }
