@@ -72,6 +72,8 @@ pub fn sensors_for(_: Engineer) -> sql.Writable<Sensors, sql.Everyone> { Sensors
 pub type Readings {}
 Readings is tables.Shared { name = "reading" }
 
+pub fn readings() -> sql.Rows<Readings> { Readings.rows().read_only() }
+
 pub fn readings_from(sensor: Sensor) -> sql.Writable<Readings, sql.Everyone> {
   Readings.rows().restrict_to("sensor = {sensor.name}")
 }

@@ -37,5 +37,13 @@ pub Migrations is db.Schema {
           value numeric not null)
         """,
     ),
+    db.step(
+      "index_reading",
+      """
+        create index reading_by_time on reading (time, id);
+        create index reading_by_sensor on reading (sensor, time, id);
+        create index reading_by_field on reading (field, time, id)
+        """,
+    ),
   ]
 }

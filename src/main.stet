@@ -14,6 +14,7 @@ import server/session_sql
 import ./access { Role }
 import ./accounts
 import ./database
+import ./readings
 import ./sensors
 import ./uploads
 import ./versions
@@ -23,6 +24,7 @@ fn add_routes(edit router: http.Router<Text>) {
   versions.add_routes(edit router)
   sensors.add_routes(edit router)
   uploads.add_routes(edit router)
+  readings.add_routes(edit router)
   router.health("/healthz", () => true)
 }
 

@@ -7,7 +7,7 @@ import server/scenarios { Reply, TestClient, anonymous, as_user }
 import server/test_db
 import ./batch { Record }
 import ./database
-import ./fixtures
+import ./fixtures { frame, signed, unsigned }
 import ./main
 import ./schema { Field }
 
@@ -64,4 +64,23 @@ pub fn add_sensor(by: TestClient, name: Str) -> TestClient {
 
 pub fn send(sensor: TestClient, records: [Record]) -> Reply {
   sensor.call_with_bytes("POST", "/batches", fixtures.encode(records))
+}
+
+// Stores six readings. The oldest arrive last.
+pub fn upload_sample() {
+  admin = session_of("admin")
+  expect try_registering(admin, 1, [signed("heat", 8, "0.5"), unsigned("level", 8)]).status() == 201
+  (north, south) = (add_sensor(admin, "north"), add_sensor(admin, "south"))
+  expect send(north, [:marker(1), frame(60, [0xFD, 20]), frame(120, [5, 30])]).status() == 200
+  expect send(south, [:marker(1), frame(0, [1, 10])]).status() == 200
+}
+
+// Returns the values that a search finds, by following its pages to the end.
+pub fn values_found(by: TestClient, query: Str) -> List<Text> {
+  var values = List<Text>(), after = ""
+  loop {
+    page = by.get("/readings?{query}&after={after}")
+    for at in 0..page.int_at("items.size") { values.push(page.text_at("items.{at}.value")) }
+    after = json.parse(page.body).at("next").opt_text() else return values
+  }
 }

@@ -1,0 +1,65 @@
+// Operators search the readings, by sensor, field and time, or with a filter that they write.
+import filters { Filter }
+import json { Json }
+import sql { Row }
+import server/db { Page }
+import server/db_query
+import server/http { SignedIn }
+import server/owned
+import server/verbs { Verbs }
+import ./access
+
+pub fn add_routes(edit router: http.Router<Text>) { router.read("GET /readings", list) }
+
+// The numbers are sent as text, since many JSON readers would round those of over 15 digits.
+data Reading is Json, Row {
+  sensor: Text,
+  field: Text,
+  time: Moment,
+  value: Text,
+  raw: Text,
+  version: Int,
+}
+
+// A reading has to meet all that are given. `from` is included and `to` isn't.
+data Search is http.Query {
+  sensor: Text? = none,
+  field: Text? = none,
+  from: Moment? = none,
+  to: Moment? = none,
+  filter: Text? = none,
+}
+
+fn Search.conditions(self) -> List<Filter> {
+  var all = List<Filter>()
+  if @sensor is some(name) { all.push(filters.compare("sensor", :equal, :text(name))) }
+  if @field is some(name) { all.push(filters.compare("field", :equal, :text(name))) }
+  if @from is some(time) { all.push(filters.compare("time", :at_least, :time(time))) }
+  if @to is some(time) { all.push(filters.compare("time", :less, :time(time))) }
+  if @filter is some(text) { all.push(filters.parse(text)) }
+  all
+}
+
+// Oldest first. Ties go by id, which keeps a batch's frames and a frame's fields in order.
+// Fails with 400 if the filter names something that a reading doesn't have.
+fn matching(filter: Filter) -> db_query.Query {
+  db_query.build("readings", filter, [filters.Sort { path: ["time"] }], _ => {
+    db_query.table(
+      access.readings(),
+      fields: [
+        db_query.column("id", :int),
+        db_query.column("sensor", :text),
+        db_query.column("field", :text),
+        db_query.column("time", :time),
+        db_query.column("value", :decimal),
+        db_query.column("raw", :decimal),
+        db_query.column("version", :int),
+      ],
+      rule: filters.everything(),
+    )
+  })
+}
+
+fn list(_: SignedIn<Text>, search: Search, paging: owned.Wanted<1000>) -> Page<Reading> {
+  matching(:all_of(search.conditions())).page<Reading>(paging.page())
+}
