@@ -1,15 +1,21 @@
 // Operators search the readings, by sensor, field and time, or with a filter that they write.
+import csv
 import filters { Filter }
 import json { Json }
 import sql { Row }
+import tasks
 import server/db { Page }
 import server/db_query
 import server/http { SignedIn }
 import server/owned
+import server/sheets
 import server/verbs { Verbs }
 import ./access
 
-pub fn add_routes(edit router: http.Router<Text>) { router.read("GET /readings", list) }
+pub fn add_routes(edit router: http.Router<Text>) {
+  router.read("GET /readings", list)
+  router.stream("GET /readings.csv", download)
+}
 
 // The numbers are sent as text, since many JSON readers would round those of over 15 digits.
 data Reading is Json, Row {
@@ -63,3 +69,27 @@ fn matching(filter: Filter) -> db_query.Query {
 fn list(_: SignedIn<Text>, search: Search, paging: owned.Wanted<1000>) -> Page<Reading> {
   matching(:all_of(search.conditions())).page<Reading>(paging.page())
 }
+
+const rows_per_query = 5_000
+
+// This has no limit on its size. It sends a page at a time, so a slow client holds no connection to
+// the database. A failure partway breaks the response off, so it can't pass for a whole file.
+fn download(_: SignedIn<Text>, edit out: http.Stream, search: Search) {
+  query = matching(:all_of(search.conditions()))
+  out.send_with(http.bytes(200, sheets.content_type, []).as_attachment("readings.csv"), to => {
+    to.add("\u{feff}")  // Without this mark, Excel garbles names that aren't ASCII.
+    var sheet = csv.Writer.for_people(',', [:words, :words])
+    sheet.write_row(["sensor", "field", "time", "value", "raw", "version"])
+
+    var wanted = db.PageRequest { limit: rows_per_query }
+    loop {
+      page = tasks.limit_waits(30s, () => query.page<Reading>(wanted))
+      for reading in page.items { sheet.write_row(reading.cells()) }
+      to.add(sheet.take_text())
+      if page.next is none { break }
+      wanted.after = page.next
+    }
+  })
+}
+
+fn Reading.cells(self) -> List<Text> { [@sensor, @field, "{@time}", @value, @raw, "{@version}"] }

@@ -1,5 +1,6 @@
 import keys
-import server/scenarios { anonymous }
+import server/scenarios { Reply, anonymous }
+import ./batch { Record }
 import ./fixtures { frame, signed, unsigned }
 import ./scenes {
   add_sensor, hire, send, session_of, try_registering, upload_sample, values_found, with_server,
@@ -55,5 +56,45 @@ test "64-bit readings are stored and compared with all of their digits" {
     expect values_found(admin, "") == ["18446744073709551615", "-9.223372036854775808"]
     expect values_found(admin, "filter={"raw > 18446744073709551614".percent_encode()}").size == 1
     expect values_found(admin, "filter={"raw > 18446744073709551615".percent_encode()}").size == 0
+  })
+}
+
+fn sheet_of(reply: Reply) -> List<List<Text>> {
+  expect reply.status() == 200
+  csv.rows(reply.body.strip_prefix("\u{feff}") else panic("a sheet has a byte-order mark"), ',')
+}
+
+test "a download has the search's readings" {
+  with_server(() => {
+    upload_sample()
+    otto = hire("otto", "operator")
+    reply = otto.get("/readings.csv?sensor=north&field=heat")
+    expect reply.header("content-type") == "text/csv; charset=utf-8"
+    expect reply.header("content-disposition").contains("readings.csv")
+    expect sheet_of(reply) == [
+      ["sensor", "field", "time", "value", "raw", "version"],
+      ["north", "heat", "1970-01-01T00:01:00.000Z", "-1.5", "-3", "1"],
+      ["north", "heat", "1970-01-01T00:02:00.000Z", "2.5", "5", "1"],
+    ]
+
+    expect sheet_of(otto.get("/readings.csv?sensor=nobody")).size == 1
+    expect otto.get("/readings.csv?filter=colour").status() == 400
+    expect anonymous().get("/readings.csv").status() == 401
+  })
+}
+
+test "a download of several pages has each reading once, and runs no name as a formula" {
+  with_server(() => {
+    admin = session_of("admin")
+    expect try_registering(admin, 1, [unsigned("=1+1", 16)]).status() == 201
+
+    // They all have one time, so only their order tells the pages apart.
+    count = rows_per_query + 1
+    frames = List.filled_by(count, at => frame(0, u16(at).be_bytes()))
+    expect send(add_sensor(admin, "north"), [Record.marker(1)] + frames).int_at("readings") == count
+
+    rows = sheet_of(admin.get("/readings.csv"))
+    expect rows[1..].map(row => row[3]) == List.filled_by(count, at => "{at}")
+    expect rows[1][1] == "'=1+1"
   })
 }
