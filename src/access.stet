@@ -77,3 +77,19 @@ pub fn readings() -> sql.Rows<Readings> { Readings.rows().read_only() }
 pub fn readings_from(sensor: Sensor) -> sql.Writable<Readings, sql.Everyone> {
   Readings.rows().restrict_to("sensor = {sensor.name}")
 }
+
+pub type Searches {}
+
+Searches is tables.OfMember {
+  name = "saved_search"
+  member_column = "owner_id"
+}
+
+pub Searches is row_ids.Table {
+  Key = Int
+  fn column() -> row_ids.Column { Searches.whole().ids_in("id") }
+}
+
+pub fn own_searches(person: http.SignedIn<Text>) -> sql.Writable<Searches> {
+  Searches.writable(person.owner())
+}

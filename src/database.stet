@@ -45,5 +45,16 @@ pub Migrations is db.Schema {
         create index reading_by_field on reading (field, time, id)
         """,
     ),
+    db.step(
+      "create_saved_search",
+      """
+        create table saved_search (
+          id bigint generated always as identity primary key,
+          owner_id text not null references st_member on delete cascade,
+          name text not null,
+          filter text not null,
+          unique (owner_id, name))
+        """,
+    ),
   ]
 }

@@ -15,6 +15,7 @@ import ./access { Role }
 import ./accounts
 import ./database
 import ./readings
+import ./searches
 import ./sensors
 import ./uploads
 import ./versions
@@ -25,6 +26,7 @@ fn add_routes(edit router: http.Router<Text>) {
   sensors.add_routes(edit router)
   uploads.add_routes(edit router)
   readings.add_routes(edit router)
+  searches.add_routes(edit router)
   router.health("/healthz", () => true)
 }
 

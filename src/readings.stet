@@ -11,6 +11,7 @@ import server/owned
 import server/sheets
 import server/verbs { Verbs }
 import ./access
+import ./searches
 
 pub fn add_routes(edit router: http.Router<Text>) {
   router.read("GET /readings", list)
@@ -34,16 +35,18 @@ data Search is http.Query {
   from: Moment? = none,
   to: Moment? = none,
   filter: Text? = none,
+  saved: Int? = none,  // the id of one of the caller's saved searches
 }
 
-fn Search.conditions(self) -> List<Filter> {
+fn Search.query(self, person: SignedIn<Text>) -> db_query.Query {
   var all = List<Filter>()
   if @sensor is some(name) { all.push(filters.compare("sensor", :equal, :text(name))) }
   if @field is some(name) { all.push(filters.compare("field", :equal, :text(name))) }
   if @from is some(time) { all.push(filters.compare("time", :at_least, :time(time))) }
   if @to is some(time) { all.push(filters.compare("time", :less, :time(time))) }
   if @filter is some(text) { all.push(filters.parse(text)) }
-  all
+  if @saved is some(id) { all.push(searches.filter_of(person, id)) }
+  matching(:all_of(all))
 }
 
 // Oldest first. Ties go by id, which keeps a batch's frames and a frame's fields in order.
@@ -66,16 +69,19 @@ fn matching(filter: Filter) -> db_query.Query {
   })
 }
 
-fn list(_: SignedIn<Text>, search: Search, paging: owned.Wanted<1000>) -> Page<Reading> {
-  matching(:all_of(search.conditions())).page<Reading>(paging.page())
+// Fails as a search with this filter would, without running it.
+pub fn check_filter(filter: Filter) { _ = matching(filter) }
+
+fn list(person: SignedIn<Text>, search: Search, paging: owned.Wanted<1000>) -> Page<Reading> {
+  search.query(person).page<Reading>(paging.page())
 }
 
 const rows_per_query = 5_000
 
 // This has no limit on its size. It sends a page at a time, so a slow client holds no connection to
 // the database. A failure partway breaks the response off, so it can't pass for a whole file.
-fn download(_: SignedIn<Text>, edit out: http.Stream, search: Search) {
-  query = matching(:all_of(search.conditions()))
+fn download(person: SignedIn<Text>, edit out: http.Stream, search: Search) {
+  query = search.query(person)
   out.send_with(http.bytes(200, sheets.content_type, []).as_attachment("readings.csv"), to => {
     to.add("\u{feff}")  // Without this mark, Excel garbles names that aren't ASCII.
     var sheet = csv.Writer.for_people(',', [:words, :words])

@@ -1,0 +1,63 @@
+import keys
+import tasks
+import server/scenarios { Reply, TestClient }
+import server/test_db
+import ./scenes { hire, session_of, upload_sample, values_found, with_server }
+
+with scenarios, Keys, keys.KeyChecks = scenes.test_keys()
+
+fn try_saving(by: TestClient, name: Str, filter: Str) -> Reply {
+  by.post("/searches", json.object().put("name", name).put("filter", filter).finish())
+}
+
+test "a saved search can be listed, narrowed, downloaded and deleted" {
+  with_server(() => {
+    upload_sample()
+    otto = hire("otto", "operator")
+    id = try_saving(otto, "cold", `field = "heat" and value < 1`).int_at("id")
+    expect otto.get("/searches").text_at("items.0.filter") == `field = "heat" and value < 1`
+    expect values_found(otto, "saved={id}") == ["0.5", "-1.5"]
+    expect values_found(otto, "saved={id}&sensor=north") == ["-1.5"]
+    expect otto.get("/readings.csv?saved={id}").body.lines().size == 3
+
+    expect try_saving(otto, "cold", "true").status() == 409
+    expect otto.delete("/searches/{id}").status() == 204
+    expect otto.get("/readings?saved={id}").status() == 404
+  })
+}
+
+test "a search that couldn't be run isn't saved" {
+  with_server(() => {
+    admin = session_of("admin")
+    for bad in ["", "value >", "colour = 1", `time = "noon"`] {
+      expect try_saving(admin, "bad", bad).status() == 400
+    }
+
+    expect admin.get("/searches").int_at("items.size") == 0
+  })
+}
+
+test "a saved search is its owner's alone, and goes when they do" {
+  with_server(() => {
+    (admin, otto) = (session_of("admin"), hire("otto", "operator"))
+    id = try_saving(otto, "mine", "value > 0").int_at("id")
+    expect admin.get("/searches").int_at("items.size") == 0
+    expect admin.get("/readings?saved={id}").status() == 404
+    expect admin.get("/readings.csv?saved={id}").status() == 404
+    expect admin.delete("/searches/{id}").status() == 404
+    expect try_saving(admin, "mine", "value < 0").status() == 201
+
+    expect admin.delete("/people/{admin.get("/people").text_at("items.1.id")}").status() == 204
+    expect test_db.rows("select filter from saved_search") == [["value < 0"]]
+  })
+}
+
+test "of two searches that are saved at once, only one gets the last place" {
+  set_time_limit(5m)
+  with_server(() => {
+    admin = session_of("admin")
+    for n in 1..max_searches_each { expect try_saving(admin, "{n}", "true").status() == 201 }
+    expect tasks.map_index(2, i => try_saving(admin, "last {i}", "true").status()).sorted()
+      == [201, 409]
+  })
+}
