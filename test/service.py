@@ -1,0 +1,68 @@
+"""Starts the built program for the scripts beside this file, and calls it."""
+import contextlib, csv, io, json, os, struct, subprocess, time, urllib.error, urllib.request
+
+PASSWORD = "a password for the scripts"
+
+
+def call(method, path, token=None, body=None, status=200):
+    """Sends bytes as they are and anything else as JSON. Returns the reply's bytes."""
+    headers = {"authorization": f"Bearer {token}"} if token else {}
+    if isinstance(body, bytes):
+        headers["content-type"] = "application/octet-stream"
+    elif body is not None:
+        headers["content-type"] = "application/json"
+        body = json.dumps(body, ensure_ascii=False, separators=(",", ":")).encode()
+    request = urllib.request.Request(os.environ["URL"] + path, body, headers, method=method)
+    try:
+        reply = urllib.request.urlopen(request, timeout=300)
+    except urllib.error.HTTPError as refusal:
+        reply = refusal
+    content = reply.read()
+    assert reply.status == status, (method, path, reply.status, content[:300])
+    return content
+
+
+@contextlib.contextmanager
+def running():
+    """Yields the admin's token."""
+    settings = dict(os.environ, ADMIN_NAME="admin", ADMIN_PASSWORD=PASSWORD)
+    server = subprocess.Popen([os.environ["PROGRAM"]], env=settings)
+    try:
+        for _ in range(600):
+            with contextlib.suppress(OSError):
+                call("GET", "/healthz")
+                break
+            time.sleep(0.1)
+        login = call("POST", "/login", body={"name": "admin", "password": PASSWORD})
+        yield json.loads(login)["token"]
+    finally:
+        server.terminate()
+        server.wait()
+
+
+def register(admin, version, fields):
+    call("POST", "/schemas", admin, {"version": version, "fields": fields}, 201)
+
+
+def add_sensor(admin, name):
+    """Returns its key."""
+    call("POST", "/sensors", admin, {"name": name}, 201)
+    return json.loads(call("POST", f"/sensors/{name}/key", admin, {"password": PASSWORD}, 201))["key"]
+
+
+def marker(version):
+    return struct.pack(">BH", 1, version)
+
+
+def frame(seconds, payload):
+    return struct.pack(">BIH", 2, seconds, len(payload)) + payload
+
+
+def upload(key, batch):
+    return json.loads(call("POST", "/batches", key, batch))
+
+
+def download(token, query):
+    """Returns the rows below the header."""
+    text = call("GET", f"/readings.csv?{query}", token).decode("utf-8-sig")
+    return list(csv.reader(io.StringIO(text)))[1:]
