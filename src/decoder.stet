@@ -5,12 +5,12 @@ must only panic explicitly
 import json { Json }
 import ./batch { Frame, Record }
 import ./bits { Raw }
-import ./schema { Field, FieldName, Version }
+import ./schema { Field, Version }
 
 pub type Schemas = Map<Version, List<Field>>
 
 // `value` is `raw` times the field's scale, in decimal.
-pub data Reading { field: FieldName, raw: Raw, value: Text }
+pub data Reading { field: Str, raw: Raw, value: Text }
 pub data DecodedFrame { version: Version, unix_seconds: u32, readings: List<Reading> }
 
 pub type Rejection = no_marker | unknown_version | too_short

@@ -67,11 +67,23 @@ data NewReading is Row {
   value: Numeral,
 }
 
+// A body of one-bit fields could hold five times as many, which take too long to store while a
+// revocation waits.
+const max_readings_per_batch = 100_000
+
 // Returns how many readings it stored.
 fn store(edit tx: Tx, sensor: Sensor, outcomes: [Outcome]) -> Int {
   var rows = List<NewReading>()
   for outcome in outcomes {
     :decoded(frame) = outcome else continue
+    if rows.size + frame.readings.size > max_readings_per_batch {
+      fail error.new(
+        413,
+        "a batch can have {max_readings_per_batch} readings at most",
+        code: "too_many_readings",
+      )
+    }
+
     for reading in frame.readings {
       rows.push(NewReading {
         sensor: sensor.name,

@@ -1,0 +1,68 @@
+#!/usr/bin/env python3
+"""Sends the largest schema, batches and filter that the limits allow, and revokes a busy key."""
+import json, time
+from concurrent.futures import ThreadPoolExecutor
+from urllib.parse import quote
+
+from service import add_sensor, call, download, frame, marker, register, running, upload
+
+MAX_BODY, MAX_READINGS = 65_536, 100_000
+
+
+def one_bit_fields(count, name_start):
+    return [{"name": f"{name_start}{n:03}", "width": 1, "signed": True, "scale": "0.5"} for n in range(count)]
+
+
+def filled_with(version, record):
+    return marker(version) + record * ((MAX_BODY - 3) // len(record))
+
+
+def check_largest_batches(admin):
+    register(admin, 1, one_bit_fields(500, "x" * 61))
+    register(admin, 2, one_bit_fields(200, "\N{THERMOMETER}" * 61))
+    name = "s" * 64
+    key = add_sensor(admin, name)
+    (widest, longest_names) = (frame(1, b"\xff" * 63), frame(2, b"\xff" * 25))
+
+    call("POST", "/batches", key, filled_with(1, widest), 413)
+    call("POST", "/batches", key, filled_with(2, longest_names), 413)
+    call("POST", "/batches", key, marker(1) + widest * 201, 413)
+    call("POST", "/batches", key, marker(1) + frame(1, bytes(MAX_BODY - 9)), 413)
+    assert len(upload(key, filled_with(1, frame(1, b"")))["rejected"]) == 9_361
+    assert upload(key, b"".join(map(marker, range(MAX_BODY // 3))))["frames"] == 0
+    assert download(admin, "") == []
+
+    assert upload(key, marker(1) + frame(1, bytes(MAX_BODY - 10)))["readings"] == 500
+    assert upload(key, marker(2) + longest_names * 500)["readings"] == MAX_READINGS
+    rows = download(admin, f"sensor={name}&from=1970-01-01T00:00:02Z")
+    assert len(rows) == MAX_READINGS and {row[3] for row in rows} == {"-0.5"}
+
+    widest_filter = " or ".join(f"value = {n}" for n in range(499))
+    assert len(download(admin, f"filter={quote(widest_filter)}")) == 500
+    call("GET", f"/readings?filter={quote('(' * 5_000 + 'true' + ')' * 5_000)}", admin, status=400)
+
+
+def check_revoking_a_busy_key(admin):
+    """The uploads overlap, so there's no moment at which none holds the key."""
+    key = add_sensor(admin, "stolen")
+
+    def flood(_):
+        for _ in range(300):
+            try:
+                upload(key, marker(1) + frame(3, bytes(63)) * 4)
+            except AssertionError as refusal:
+                return refusal.args[0][2]
+
+    with ThreadPoolExecutor(4) as pool:
+        statuses = pool.map(flood, range(4))
+        while not json.loads(call("GET", "/readings?sensor=stolen&limit=1", admin))["items"]:
+            time.sleep(0.05)
+        call("DELETE", "/sensors/stolen/key", admin, status=204)
+        stored = len(download(admin, "sensor=stolen"))
+        assert list(statuses) == [401] * 4
+    assert len(download(admin, "sensor=stolen")) == stored
+
+
+with running() as admin:
+    check_largest_batches(admin)
+    check_revoking_a_busy_key(admin)
