@@ -18,7 +18,11 @@ pub fn add_routes(edit router: http.Router<Text>) {
   router.change("POST /sensors", add)
   router.read("GET /sensors", list)
   router.with(members.slow, group => { group.write("POST /sensors/:name/key", issue_key) })
-  router.change("DELETE /sensors/:name/key", revoke_key)
+
+  // A stolen key's uploads may each take their whole time limit, and this has to outlast them.
+  router.with(http.Options { time_limit: 2m }, group => {
+    group.change("DELETE /sensors/:name/key", revoke_key)
+  })
 }
 
 // A name goes in a path as it is.
