@@ -13,3 +13,16 @@
 5. A sensor's key only uploads that sensor's readings, and once it's revoked it stores nothing more.
 6. A batch is stored whole or not at all, and a retry with the same idempotency key isn't stored twice.
 7. A search or a download has every reading that matches, once, and no others.
+
+## Other rules
+- A version is 0 to 65,535, and has 1 to 500 fields, whose names differ and have 1 to 64 characters.
+- A sensor's name has 1 to 64 ASCII letters, digits, hyphens or underscores. A sensor is never renamed or removed.
+- A sensor has one key at a time. A new key ends the old one, and takes over its idempotency keys unless the old one was revoked first.
+- Revoking a key keeps the sensor's readings. It waits for uploads that are under way.
+- A frame's time is the sensor's word, and isn't compared with the server's clock.
+- A batch that's sent twice without an idempotency key is stored twice.
+- Readings are never deleted, and a sensor has no quota.
+- Everyone who's signed in sees all readings. A saved search is its owner's alone, and is deleted with their account. Each person can have 1,000, with different names.
+- A download has no size limit, and isn't a snapshot. It has every match that was stored when it began, and may have some that were stored since.
+- In a download, a name that a spreadsheet would run or change has a ' before it. Values have all their digits, though a spreadsheet may round those of over 15.
+- An admin adds only operators and engineers. To add another admin, start the server with a new ADMIN_NAME.
