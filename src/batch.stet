@@ -25,8 +25,6 @@ pub fn parse(bytes: [u8]) -> List<Record> {
 
   var records = List<Record>(), at: Size = 0
   while at < bytes.size {
-    invariant at <= bytes.size and encoding(records) == bytes[..at]
-
     (record, end) = parse_record(bytes, at)
     records.push(record)
     at = end

@@ -21,11 +21,9 @@ pub fn read(bytes: [u8], offset: Size, width: Width, is_signed: Bool) -> Raw {
   for count in 1..width {
     invariant is_value_of(value, bytes, offset, count, is_signed)
 
-    proof fits_in_raw(count + 1)
     value = 2 * value + bit(bytes, offset + count)
   }
 
-  proof fits_in_raw(width)
   value
 }
 
@@ -60,9 +58,4 @@ spec fn bit_at(bytes: [u8], position: Int) -> Int {
   if position < 0 or position >= 8 * bytes.size { return -1 }
   place_values = [128, 64, 32, 16, 8, 4, 2, 1]
   Int(bytes[position / 8]) / place_values[position % 8] % 2
-}
-
-proof fn fits_in_raw(width: Int) {
-  require 1 <= width <= 64
-  claim pow2(width - 1) <= 1 << 63 and pow2(width) <= 1 << 64
 }

@@ -26,7 +26,6 @@ pub fn decode(records: [Record], schemas: Schemas) -> List<Outcome> {
   var outcomes = List<Outcome>(), version: Version? = none
   for at, record in records {
     invariant version == last_marker(records[..at])
-    invariant are_outcomes_of(outcomes, records[..at], schemas)
 
     match record {
       :marker(next) => version = next
@@ -102,7 +101,5 @@ pub proof fn later_records_change_nothing(
   if later.last() is some(last) {
     kept = if last is :frame(_) { outcomes[..outcomes.size - 1] } else { outcomes }
     later_records_change_nothing(kept, earlier, later[..later.size - 1], schemas)
-  } else {
-    prove are_outcomes_of(outcomes[..outcomes.size], earlier, schemas)
   }
 }

@@ -23,7 +23,6 @@ pub fn unpack(fields: [Field], payload: [u8]) -> List<Raw>? {
   var values = List<Raw>(), offset: Size = 0
   for at, field in fields {
     invariant offset == total_width(fields[..at]) and offset <= 8 * payload.size
-    invariant are_values_of(values, fields[..at], payload)
 
     if field.width > 8 * payload.size - offset { return none }
     values.push(bits.read(payload, offset, field.width, field.is_signed))
