@@ -23,11 +23,37 @@ pub fn parse(bytes: [u8]) -> List<Record> {
   // Every byte is accounted for, in order.
   claim if succeeds { encoding(result) == bytes }
 
+  // Any batch that a sensor can write is accepted, and reads as the records that it wrote.
+  claim every sent: List<Record> {
+    if encoding(sent) == bytes { succeeds and result == sent }
+  }
+
   var records = List<Record>(), at: Size = 0
   while at < bytes.size {
+    invariant encoding(records) == bytes[..at]
+    invariant every sent: List<Record> {
+      if encoding(sent) == bytes {
+        records.size <= sent.size and records == sent[..records.size]
+      }
+    }
+
+    prove every sent: List<Record> {
+      if encoding(sent) == bytes {
+        records.size < sent.size and appears_at(bytes, record_encoding(sent[records.size]), at)
+      }
+    } by {
+      each_record_follows_those_before(sent, records.size)
+    }
+
     (record, end) = parse_record(bytes, at)
     records.push(record)
     at = end
+  }
+
+  prove every sent: List<Record> {
+    if encoding(sent) == bytes { records == sent }
+  } by {
+    each_record_follows_those_before(sent, records.size)
   }
 
   records
@@ -38,6 +64,10 @@ fn parse_record(bytes: [u8], at: Size) -> (Record, Size) {
   proved require at < bytes.size
   claim if succeeds {
     at < result.1 <= bytes.size and record_encoding(result.0) == bytes[at..result.1]
+  }
+
+  claim every sent: Record {
+    if appears_at(bytes, record_encoding(sent), at) { succeeds and result.0 == sent }
   }
 
   if bytes[at] == marker_tag {
@@ -68,3 +98,14 @@ spec fn record_encoding(record: Record) -> [u8] {
 
 spec fn two_bytes(n: Int) -> [u8] { [u8.wrap(n / 256), u8.wrap(n)] }
 spec fn four_bytes(n: Int) -> [u8] { two_bytes(n / 65_536) + two_bytes(n) }
+
+proof fn each_record_follows_those_before(records: [Record], index: Int) {
+  claim if 0 <= index < records.size {
+    appears_at(encoding(records), record_encoding(records[index]), encoding(records[..index]).size)
+  }
+
+  if 0 <= index < records.size - 1 {
+    prove records[..records.size - 1][..index] == records[..index]
+    each_record_follows_those_before(records[..records.size - 1], index)
+  }
+}
