@@ -84,7 +84,8 @@ spec fn is_outcome_of(
     and every at, reading in decoded.readings {
       reading.field == fields[at].name
         and schema.is_value_of_field(reading.raw, fields, at, frame.payload)
-        and reading.value == fields[at].scale.apply(reading.raw)
+        and reading.value
+          == fixed_point_text(reading.raw * fields[at].scale.units, fields[at].scale.places)
     }
 }
 

@@ -25,3 +25,7 @@ test "a saved scale reads back as the same number" (scale: Scale) {
   read_back = Scale.read("{scale}") else panic("a scale can be read")
   expect decimal.Unbounded.read("{read_back}") == decimal.Unbounded.read("{scale}")
 }
+
+test "a value is printed as std prints it" (scale: Scale, raw: Raw) {
+  expect scale.apply(raw) == decimal.text(raw * i128(scale.units), scale.places)
+}
