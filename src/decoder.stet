@@ -89,6 +89,10 @@ spec fn is_outcome_of(
     }
 }
 
+pub spec fn reading_count(outcomes: [Outcome]) -> Int {
+  outcomes.sum(outcome => if outcome is :decoded(frame) { frame.readings.size } else { 0 })
+}
+
 // Whatever follows in a batch, it can't change how the frames before it are decoded.
 pub proof fn later_records_change_nothing(
   outcomes: [Outcome],

@@ -1,0 +1,92 @@
+// Turns a batch's outcomes into rows for the table of readings.
+
+must only panic explicitly
+
+import sql { Row }
+import ./decoder { DecodedFrame, Outcome, reading_count }
+
+// A number in decimal. The library writes a Text only to a text column, but has Postgres parse this
+// as a numeric, which keeps all of its digits.
+pub type Numeral { digits: Text }
+
+pub Numeral is Shown {
+  fn text(self) -> Text {
+    claim result == @digits
+
+    @digits
+  }
+}
+
+pub Numeral is FromText {
+  fn read(text: Str) -> Numeral? { Numeral { digits: text } }
+}
+
+pub data NewReading is Row {
+  sensor: Text,
+  field: Text,
+  time: Moment,
+  version: Int,
+  raw: Numeral,
+  value: Numeral,
+}
+
+// A body of one-bit fields could hold five times as many, which take too long to store while a
+// revocation waits.
+pub const max_per_batch = 100_000
+
+// Returns none if there are too many readings.
+pub fn of(sensor: Str, outcomes: [Outcome]) -> List<NewReading>? {
+  claim (result is not none) == (reading_count(outcomes) <= 100_000)
+  claim if result is some(rows) {
+    are_rows_of(rows, sensor, outcomes) and rows.size == reading_count(outcomes)
+  }
+
+  var rows = List<NewReading>()
+  for at, outcome in outcomes {
+    invariant are_rows_of(rows, sensor, outcomes[..at])
+    invariant rows.size == reading_count(outcomes[..at]) and rows.size <= max_per_batch
+
+    :decoded(frame) = outcome else continue
+    if rows.size + frame.readings.size > max_per_batch { return none }
+    rows.append(of_frame(sensor, frame))
+  }
+
+  rows
+}
+
+fn of_frame(sensor: Str, frame: DecodedFrame) -> List<NewReading> {
+  claim are_rows_of_frame(result, sensor, frame)
+
+  frame.readings.map(reading => NewReading {
+    sensor,
+    field: reading.field,
+    time: Moment.from_seconds(frame.unix_seconds),
+    version: frame.version,
+    raw: Numeral { digits: "{reading.raw}" },
+    value: Numeral { digits: reading.value },
+  })
+}
+
+// ## What's stored for a batch
+
+// The decoded frames' rows follow each other in order, and a rejected frame has none.
+pub spec fn are_rows_of(rows: [NewReading], sensor: Str, outcomes: [Outcome]) -> Bool {
+  last = outcomes.last() else return rows.size == 0
+  earlier = outcomes[..outcomes.size - 1]
+  :decoded(frame) = last else return are_rows_of(rows, sensor, earlier)
+  start = rows.size - frame.readings.size
+  start >= 0
+    and are_rows_of(rows[..start], sensor, earlier)
+    and are_rows_of_frame(rows[start..], sensor, frame)
+}
+
+spec fn are_rows_of_frame(rows: [NewReading], sensor: Str, frame: DecodedFrame) -> Bool {
+  rows.size == frame.readings.size and every at, row in rows {
+    row.sensor == sensor
+      and row.field == frame.readings[at].field
+      and row.time.micros() == frame.unix_seconds * 1_000_000
+      and row.version == frame.version
+      and row.raw.digits == signed_decimal(frame.readings[at].raw)
+      and row.value.digits == frame.readings[at].value
+  }
+}
