@@ -36,6 +36,12 @@ pub fn sign_in(request: http.SignInRequest) -> auth.SignIn<Text> {
 pub check Sensor { pub readonly name: Text }
 
 pub fn admit_sensor(edit tx: Tx, caller: http.SignedIn<Text>) -> Sensor {
+  claim if succeeds {
+    any api_keys_sql.lock_device(_, locked) returned device {
+      identical(locked, caller) and result.name == device
+    }
+  }
+
   Sensor { name: api_keys_sql.lock_device(edit tx, caller) }
 }
 

@@ -83,7 +83,15 @@ fn parse_record(bytes: [u8], at: Size) -> (Record, Size) {
   (:frame(Frame { unix_seconds, payload }), start + size)
 }
 
-spec fn encoding(records: [Record]) -> [u8] {
+pub fn versions_named(records: [Record]) -> List<Version> {
+  claim every record in records {
+    if record is :marker(version) { result.has(version) }
+  }
+
+  records.filter_map(record => if record is :marker(version) { some(version) } else { none })
+}
+
+pub spec fn encoding(records: [Record]) -> [u8] {
   last = records.last() else return []
   encoding(records[..records.size - 1]) + record_encoding(last)
 }

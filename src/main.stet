@@ -20,6 +20,9 @@ import ./sensors
 import ./uploads
 import ./versions
 
+// Only an upload writes readings, so its claims cover every row that's stored.
+claim never uses access.readings_from except [uploads.upload]
+
 fn add_routes(edit router: http.Router<Text>) {
   accounts.add_routes(edit router)
   versions.add_routes(edit router)

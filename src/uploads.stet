@@ -1,12 +1,13 @@
 // A sensor uploads a batch, and its readings are stored in one transaction.
 import error
+import sql
 import server/db { Tx }
 import server/http
 import server/verbs { Verbs }
-import ./access { Sensor }
+import ./access { Readings, Sensor }
 import ./batch { Record }
 import ./decoder { Outcome }
-import ./reading_rows
+import ./reading_rows { NewReading }
 import ./receipt { Receipt }
 import ./versions
 
@@ -18,6 +19,38 @@ pub fn add_routes(edit router: http.Router<Text>) {
 }
 
 fn upload(caller: http.SignedIn<Text>, edit tx: Tx, body: http.Body) -> Receipt {
+  // The database is sent the readings of this body's whole frames, as the caller's, and no others.
+  claim before Tx.insert_all<Readings, sql.Everyone, NewReading>(_, _, items, _) {
+    any access.admit_sensor(_, admitted) returned sensor {
+      identical(admitted, caller) and any decoder.decode(_, _) returned outcomes {
+        reading_rows.are_rows_of(items, sensor.name, outcomes)
+      }
+    }
+  }
+
+  claim before decoder.decode(records, schemas) {
+    batch.encoding(records) == body.bytes and any versions.named_in(_, asked) returned found {
+      asked == records and identical(found, schemas)
+    }
+  }
+
+  // A receipt follows one insert, and describes the same outcomes.
+  claim if succeeds {
+    Tx.insert_all.calls.size == 1
+      and Tx.insert_all never failed
+      and decoder.decode.calls.size == 1
+      and any decoder.decode(_, _) returned outcomes { receipt.is_receipt_for(result, outcomes) }
+  }
+
+  // Nothing else refuses a batch. In particular, a rejected frame doesn't.
+  claim if fails {
+    access.admit_sensor failed _
+      or batch.parse failed _
+      or versions.named_in failed _
+      or Tx.insert_all failed _
+      or any decoder.decode(_, _) returned outcomes { decoder.reading_count(outcomes) > 100_000 }
+  }
+
   sensor = access.admit_sensor(edit tx, caller)
   records = parse(body.bytes)
   outcomes = decoder.decode(records, versions.named_in(edit tx, records))

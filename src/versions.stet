@@ -55,8 +55,7 @@ fn show(_: SignedIn<Text>, version: Version) -> Registration {
 
 // Returns the schemas that a batch's markers name, apart from any that aren't registered.
 pub fn named_in(edit tx: Tx, records: [Record]) -> Schemas {
-  named =
-    records.filter_map(record => if record is :marker(version) { some(version) } else { none })
+  named = batch.versions_named(records)
   found = tx.all<Stored>("select * from {access.versions()} where version = any({named})")
   Map.of(found, stored => (stored.version, stored.fields.value))
 }
