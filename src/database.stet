@@ -1,6 +1,7 @@
 // The tables. Every statement in the program is checked against them.
 import server/api_keys_sql
 import server/db
+import server/db_rules
 import server/idempotency_sql
 import server/members_sql
 import server/session_sql
@@ -56,5 +57,11 @@ pub Migrations is db.Schema {
           unique (owner_id, name))
         """,
     ),
+    db_rules.on_update("reading_never_changes", "reading", "false"),
+    db_rules.on_delete("reading_is_kept", "reading", "false"),
+    db_rules.on_update("version_never_changes", "schema_version", "false"),
+    db_rules.on_delete("version_is_kept", "schema_version", "false"),
+    db_rules.on_update("sensor_keeps_its_name", "sensor", "new.name = old.name"),
+    db_rules.on_delete("sensor_is_kept", "sensor", "false"),
   ]
 }
