@@ -4,6 +4,7 @@
 - **What do the sensors really send?** SPEC.md gives no wire format, so README.md defines one: fields are packed most significant bit first, and each frame has its own time in whole seconds. Check that against the firmware.
 - **Is a frame that's longer than its fields an error?** SPEC.md only rejects one that's too short, so the spare bits are ignored. A sensor that names a version with too few fields goes unnoticed.
 - **Should rejected frames be kept?** They aren't. The reply lists them, so a sensor that used a version before it was registered has to send those frames again.
+- **Should a revocation forget a sensor's idempotency keys?** It doesn't, or a retry with the next key would be stored twice (rule 6). So a replacement device that counts from 1 again, or follows a thief who guessed its numbers, can get 409 for up to a day, and has to choose other keys.
 
 ## What must always hold
 1. A reading is exactly what the sensor sent: the number whose w-bit form is the field's bits, at any offset, times the field's scale with no rounding.
@@ -17,7 +18,8 @@
 ## Other rules
 - A version is 0 to 65,535, and has 1 to 500 fields, whose names differ and have 1 to 64 characters.
 - A sensor's name has 1 to 64 ASCII letters, digits, hyphens or underscores. A sensor is never renamed or removed.
-- A sensor has one key at a time. A new key ends the old one, and takes over its idempotency keys unless the old one was revoked first.
+- A sensor has one key at a time. A new key ends the old one.
+- Idempotency keys belong to the sensor, and outlast a revocation. A different batch under one that was used in the last day gets 409 and stores nothing. A retry gets the first reply, so rejected frames are sent again under a new one.
 - Revoking a key keeps the sensor's readings. It waits for uploads that are under way.
 - A frame's time is the sensor's word, and isn't compared with the server's clock.
 - A batch that's sent twice without an idempotency key is stored twice.

@@ -21,7 +21,8 @@ import ./uploads
 import ./versions
 
 // Only an upload writes readings, so its claims cover every row that's stored.
-claim never uses access.readings_from except [uploads.upload]
+claim never uses access.readings_from except [uploads.store_batch]
+claim never uses uploads.store_batch except [uploads.upload]
 
 fn add_routes(edit router: http.Router<Text>) {
   accounts.add_routes(edit router)

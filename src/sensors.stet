@@ -54,7 +54,7 @@ data Confirmation is Json { password: Password }
 data CurrentKey is Row { key_id: Text? }
 
 // A key outlasts the session that issues it, so this asks for the engineer's password. The new key
-// ends the old one and takes over its idempotency keys, so a retry isn't stored twice.
+// ends the old one.
 fn issue_key(
   engineer: Engineer,
   request: Request,

@@ -1,8 +1,10 @@
 // A sensor uploads a batch, and its readings are stored in one transaction.
 import error
+import json
 import sql
 import server/db { Tx }
 import server/http
+import server/repeats
 import server/verbs { Verbs }
 import ./access { Readings, Sensor }
 import ./batch { Record }
@@ -14,22 +16,51 @@ import ./versions
 pub fn add_routes(edit router: http.Router<Text>) {
   // A sensor on a poor link may hang up before its reply, and its batch should still be stored.
   router.with(http.Options { caller_kinds: ["device"], slow: :finish }, group => {
-    group.change("POST /batches", upload)
+    group.change("POST /batches", upload, key: :ignored)
   })
 }
 
-fn upload(caller: http.SignedIn<Text>, edit tx: Tx, body: http.Body) -> Receipt {
-  // The database is sent the readings of this body's whole frames, as the caller's, and no others.
+fn upload(
+  caller: http.SignedIn<Text>,
+  edit tx: Tx,
+  request: http.Request,
+  body: http.Body,
+) -> http.Response {
+  // What's stored is this request's body, for the sensor whose key is locked.
+  claim before store_batch(_, sender, bytes) {
+    bytes == body.bytes and any access.admit_sensor(_, admitted) returned found {
+      identical(admitted, caller) and found.name == sender.name
+    }
+  }
+
+  sensor = access.admit_sensor(edit tx, caller)
+  key = idempotency_key(request, sensor, body)
+  match tx.once(key, same => store_batch(edit same, sensor, body.bytes)) {
+    :first(first) => http.json(200, json.encode(first))
+    :repeat(first) => http.json(200, json.encode(first)).header("x-already-done", "1")
+    :different => fail error.conflict("that key was used for another batch", code: "key_reused")
+    :running => fail repeats.still_running()
+  }
+}
+
+// It belongs to the sensor. The router's own would belong to the sensor's API key, and so be
+// forgotten when that's revoked.
+fn idempotency_key(request: http.Request, sensor: Sensor, body: http.Body) -> repeats.Key? {
+  text = try request.header("idempotency-key")
+  if text.is_empty() { return none }
+  repeats.key(request, whose: "sensor {sensor.name}", text, compared: body.bytes, lifetime: 24h)
+}
+
+fn store_batch(edit tx: Tx, sensor: Sensor, bytes: [u8]) -> Receipt {
+  // The database is sent the readings of the batch's whole frames, as this sensor's, and no others.
   claim before Tx.insert_all<Readings, sql.Everyone, NewReading>(_, _, items, _) {
-    any access.admit_sensor(_, admitted) returned sensor {
-      identical(admitted, caller) and any decoder.decode(_, _) returned outcomes {
-        reading_rows.are_rows_of(items, sensor.name, outcomes)
-      }
+    any decoder.decode(_, _) returned outcomes {
+      reading_rows.are_rows_of(items, sensor.name, outcomes)
     }
   }
 
   claim before decoder.decode(records, schemas) {
-    batch.encoding(records) == body.bytes and any versions.named_in(_, asked) returned found {
+    batch.encoding(records) == bytes and any versions.named_in(_, asked) returned found {
       asked == records and identical(found, schemas)
     }
   }
@@ -44,15 +75,13 @@ fn upload(caller: http.SignedIn<Text>, edit tx: Tx, body: http.Body) -> Receipt 
 
   // Nothing else refuses a batch. In particular, a rejected frame doesn't.
   claim if fails {
-    access.admit_sensor failed _
-      or batch.parse failed _
+    batch.parse failed _
       or versions.named_in failed _
       or Tx.insert_all failed _
       or any decoder.decode(_, _) returned outcomes { decoder.reading_count(outcomes) > 100_000 }
   }
 
-  sensor = access.admit_sensor(edit tx, caller)
-  records = parse(body.bytes)
+  records = parse(bytes)
   outcomes = decoder.decode(records, versions.named_in(edit tx, records))
   Receipt.of(outcomes, stored: store(edit tx, sensor, outcomes))
 }

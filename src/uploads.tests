@@ -1,6 +1,6 @@
 import keys
 import tasks
-import server/scenarios { TestClient, anonymous, becomes_true, set_peer, wait }
+import server/scenarios { TestClient, anonymous, becomes_true, move_clock, set_peer, wait }
 import server/test_db
 import ./fixtures { encode, frame, signed, unsigned }
 import ./scenes { add_sensor, send, session_of, try_registering, with_new_key, with_server }
@@ -140,5 +140,108 @@ test "an upload that races with a revocation is stored before that's answered, o
     )
     expect stored() == at_revocation
     expect (status, at_revocation) == (200, two_readings) or (status, at_revocation) == (401, [])
+  })
+}
+
+fn under_key(sensor: TestClient, key: Str) -> TestClient {
+  sensor.with_header("idempotency-key", key)
+}
+
+test "a different batch under a used idempotency key is refused, and not taken for a retry" {
+  with_server(() => {
+    (_, north) = set_up()
+    other: List<Record> = [:marker(1), frame(1, [5]), frame(2, [7])]
+    receipt = send(under_key(north, "batch-1"), two_frames).body
+    refusal = send(under_key(north, "batch-1"), other)
+    expect refusal.status() == 409 and refusal.text_at("code") == "key_reused"
+    expect send(under_key(north, "batch-1"), two_frames).body == receipt
+    expect stored() == two_readings
+
+    expect send(under_key(north, "batch-2"), other).int_at("readings") == 2
+    expect stored() == two_readings + ["north 1 1 level 5 5", "north 2 1 level 7 7"]
+  })
+}
+
+test "of two batches that race under one idempotency key, just the one that's accepted is stored" {
+  with_server(() => {
+    north = under_key(set_up().1, "batch-1")
+    statuses = simulate(only: [], () => {
+      tasks.map_index(2, i => send(north, [:marker(1), frame(1, [u8(i)])]).status())
+    })
+
+    expect statuses.sorted() == [200, 409]
+    winner = statuses.find(200) else panic("one was accepted")
+    expect stored() == ["north 1 1 level {winner} {winner}"]
+  })
+}
+
+test "a retry isn't stored again after a revocation and a new key" {
+  with_server(() => {
+    (admin, north) = set_up()
+    receipt = send(under_key(north, "batch-1"), two_frames).body
+    expect admin.delete("/sensors/north/key").status() == 204
+    expect send(under_key(north, "batch-1"), two_frames).status() == 401
+
+    expect send(under_key(with_new_key(admin, "north"), "batch-1"), two_frames).body == receipt
+    expect stored() == two_readings
+  })
+}
+
+test "a sensor outlasts the engineer who issued its key" {
+  with_server(() => {
+    (admin, _) = set_up()
+    south = add_sensor(scenes.hire("eve", "engineer"), "south")
+    expect admin.delete("/people/{admin.get("/people").text_at("items.1.id")}").status() == 204
+    expect send(under_key(south, "batch-1"), two_frames).int_at("readings") == 2
+
+    // Someone else can still replace that key, which ends it and keeps its retries.
+    next = with_new_key(admin, "south")
+    expect send(south, two_frames).status() == 401
+    expect send(under_key(next, "batch-1"), two_frames).int_at("readings") == 2
+    expect stored() == ["south 1 1 level 5 5", "south 2 1 level 6 6"]
+  })
+}
+
+test "a retry gets the first receipt, so a rejected frame is sent again under a new key" {
+  with_server(() => {
+    (admin, north) = set_up()
+    records: List<Record> = [:marker(1), frame(1, [5]), :marker(3), frame(2, [6])]
+    receipt = send(under_key(north, "batch-1"), records).body
+    expect try_registering(admin, 3, [unsigned("late", 8)]).status() == 201
+    expect send(under_key(north, "batch-1"), records).body == receipt
+    expect send(under_key(north, "batch-2"), records[2..]).int_at("readings") == 1
+    expect stored() == ["north 1 1 level 5 5", "north 2 3 late 6 6"]
+  })
+}
+
+test "a batch is only taken for a retry if it has a key, which lasts for a day" {
+  with_server(() => {
+    (_, north) = set_up()
+    for sensor in [
+      north,
+      north,
+      under_key(north, ""),
+      under_key(north, ""),
+      under_key(north, "1"),
+    ] {
+      expect send(sensor, two_frames).status() == 200
+    }
+
+    expect stored().size == 10
+    move_clock(23h + 59m)
+    expect send(under_key(north, "1"), two_frames).header("x-already-done") == "1"
+    expect stored().size == 10
+    move_clock(2m)
+    expect send(under_key(north, "1"), two_frames).status() == 200
+    expect stored().size == 12
+  })
+}
+
+test "a batch that was refused doesn't use up its idempotency key" {
+  with_server(() => {
+    north = under_key(set_up().1, "batch-1")
+    expect north.call_with_bytes("POST", "/batches", encode(two_frames)[..9]).status() == 400
+    expect send(north, two_frames).status() == 200
+    expect stored() == two_readings
   })
 }

@@ -4,9 +4,11 @@ import contextlib, csv, io, json, os, struct, subprocess, time, urllib.error, ur
 PASSWORD = "a password for the scripts"
 
 
-def call(method, path, token=None, body=None, status=200):
+def call(method, path, token=None, body=None, status=200, idempotency_key=None):
     """Sends bytes as they are and anything else as JSON. Returns the reply's bytes."""
     headers = {"authorization": f"Bearer {token}"} if token else {}
+    if idempotency_key:
+        headers["idempotency-key"] = idempotency_key
     if isinstance(body, bytes):
         headers["content-type"] = "application/octet-stream"
     elif body is not None:
@@ -58,8 +60,8 @@ def frame(seconds, payload):
     return struct.pack(">BIH", 2, seconds, len(payload)) + payload
 
 
-def upload(key, batch):
-    return json.loads(call("POST", "/batches", key, batch))
+def upload(key, batch, idempotency_key=None):
+    return json.loads(call("POST", "/batches", key, batch, idempotency_key=idempotency_key))
 
 
 def download(token, query):
