@@ -1,9 +1,10 @@
 import keys
-import server/scenarios { Reply, anonymous }
+import server/scenarios { anonymous }
 import ./batch { Record }
 import ./fixtures { frame, signed, unsigned }
 import ./scenes {
-  add_sensor, hire, send, session_of, try_registering, upload_sample, values_found, with_server,
+  add_sensor, hire, send, session_of, sheet_of, try_registering, upload_sample, values_found,
+  with_server,
 }
 
 with scenarios, Keys, keys.KeyChecks = scenes.test_keys()
@@ -57,11 +58,6 @@ test "64-bit readings are stored and compared with all of their digits" {
     expect values_found(admin, "filter={"raw > 18446744073709551614".percent_encode()}").size == 1
     expect values_found(admin, "filter={"raw > 18446744073709551615".percent_encode()}").size == 0
   })
-}
-
-fn sheet_of(reply: Reply) -> List<List<Text>> {
-  expect reply.status() == 200
-  csv.rows(reply.body.strip_prefix("\u{feff}") else panic("a sheet has a byte-order mark"), ',')
 }
 
 test "a download has the search's readings" {

@@ -1,5 +1,6 @@
 // Helpers for tests that run the real server beside an empty database, on a simulated network and
 // clock.
+import csv
 import json
 import keys { FakeKeys }
 import server/db { Schema }
@@ -83,4 +84,9 @@ pub fn values_found(by: TestClient, query: Str) -> List<Text> {
     for at in 0..page.int_at("items.size") { values.push(page.text_at("items.{at}.value")) }
     after = json.parse(page.body).at("next").opt_text() else return values
   }
+}
+
+pub fn sheet_of(reply: Reply) -> List<List<Text>> {
+  expect reply.status() == 200
+  csv.rows(reply.body.strip_prefix("\u{feff}") else panic("a sheet has a byte-order mark"), ',')
 }
