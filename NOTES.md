@@ -25,6 +25,7 @@
 - A batch that's sent twice without an idempotency key is stored twice.
 - Readings are never deleted, and a sensor has no quota.
 - Everyone who's signed in sees all readings. A saved search is its owner's alone, and is deleted with their account. Each person can have 1,000, with different names.
-- A download has no size limit, and isn't a snapshot. It has every match that was stored when it began, and may have some that were stored since.
+- A download has no size limit. Neither it nor a search of several pages is a snapshot. Each has every match that was stored when it began, and may have some that were stored since, even part of a batch.
+- A download that fails partway is broken off, so the client gets an error and not a shorter file.
 - In a download, a name that a spreadsheet would run or change has a ' before it. Values have all their digits, though a spreadsheet may round those of over 15.
 - An admin adds only operators and engineers. To add another admin, start the server with a new ADMIN_NAME.

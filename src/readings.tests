@@ -1,5 +1,5 @@
 import keys
-import server/scenarios { anonymous }
+import server/scenarios { TestClient, anonymous, becomes_true, kill, set_peer }
 import ./batch { Record }
 import ./fixtures { frame, signed, unsigned }
 import ./scenes {
@@ -92,5 +92,66 @@ test "a download of several pages has each reading once, and runs no name as a f
     rows = sheet_of(admin.get("/readings.csv"))
     expect rows[1..].map(row => row[3]) == List.filled_by(count, at => "{at}")
     expect rows[1][1] == "'=1+1"
+  })
+}
+
+test "uploads between a search's pages don't make it skip or repeat a reading" {
+  with_server(() => {
+    admin = session_of("admin")
+    expect try_registering(admin, 1, [unsigned("level", 8)]).status() == 201
+    north = add_sensor(admin, "north")
+    expect send(north, [:marker(1), frame(10, [1]), frame(20, [2]), frame(20, [3]), frame(30, [4])])
+        .status()
+      == 200
+
+    // The first page ends between two readings of the same time. Then one arrives that's behind it,
+    // one that ties with it and one that's ahead.
+    first = admin.get("/readings?limit=2")
+    expect first.text_at("items.0.value") == "1" and first.text_at("items.1.value") == "2"
+    expect send(north, [:marker(1), frame(0, [5]), frame(20, [6]), frame(25, [7])]).status() == 200
+
+    expect values_found(admin, "limit={each(1, 2, 9)}", after: first.text_at("next"))
+      == ["3", "6", "7", "4"]
+    expect values_found(admin, "limit=2") == ["5", "1", "2", "3", "6", "7", "4"]
+  })
+}
+
+// Stores one reading more than a download's first query finds, and returns the admin.
+fn upload_two_pages() -> TestClient {
+  admin = session_of("admin")
+  expect try_registering(admin, 1, [unsigned("level", 16)]).status() == 201
+  frames = List.filled_by(rows_per_query + 1, at => frame(0, u16(at).be_bytes()))
+  expect send(add_sensor(admin, "north"), [Record.marker(1)] + frames).status() == 200
+  admin
+}
+
+type Trouble = nothing | database_down | database_stalls | server_killed
+
+test "a download that fails after its first page is broken off" {
+  (finished, broken) = (1000, 1006)
+  trouble = each(Trouble.all)
+  with_server(() => {
+    admin = upload_two_pages()
+    set_peer("sql", :slow(1s))
+    download = admin.stream("/readings.csv")
+    expect download.response.status() == 200
+    match trouble {
+      :nothing => {}
+      :database_down => set_peer("sql", :down)
+      :database_stalls => set_peer("sql", :stall)
+      :server_killed => kill()
+    }
+
+    expect download.wait_for_close(1m) == if trouble is :nothing { finished } else { broken }
+  })
+}
+
+test "whatever fails, a download that ends well is whole" {
+  set_time_limit(5m)
+  with_server(() => {
+    admin = upload_two_pages()
+    reply = simulate(() => admin.get("/readings.csv"))
+    if reply.end is :status(200) { expect sheet_of(reply).size == 1 + rows_per_query + 1 }
+    expect becomes_true(5m, () => admin.get("/readings.csv").end is :status(200))
   })
 }

@@ -77,12 +77,12 @@ pub fn upload_sample() {
 }
 
 // Returns the values that a search finds, by following its pages to the end.
-pub fn values_found(by: TestClient, query: Str) -> List<Text> {
-  var values = List<Text>(), after = ""
+pub fn values_found(by: TestClient, query: Str, after: Str = "") -> List<Text> {
+  var values = List<Text>(), next: Text = after
   loop {
-    page = by.get("/readings?{query}&after={after}")
+    page = by.get("/readings?{query}&after={next}")
     for at in 0..page.int_at("items.size") { values.push(page.text_at("items.{at}.value")) }
-    after = json.parse(page.body).at("next").opt_text() else return values
+    next = json.parse(page.body).at("next").opt_text() else return values
   }
 }
 

@@ -66,6 +66,6 @@ def check_revoking_a_busy_key(admin):
     assert len(download(admin, "sensor=stolen")) == stored
 
 
-with running() as admin:
+with running() as (_, admin):
     check_largest_batches(admin)
     check_revoking_a_busy_key(admin)

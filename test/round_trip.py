@@ -57,7 +57,7 @@ def run_sensor(name, key, schemas):
     return sorted(rows, key=lambda row: row[2])
 
 
-with running() as admin:
+with running() as (_, admin):
     rng = random.Random(1)
     schemas = {version: random_fields(rng) for version in [*range(20), 256, 65535]}
     for version, fields in schemas.items():

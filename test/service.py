@@ -26,7 +26,7 @@ def call(method, path, token=None, body=None, status=200, idempotency_key=None):
 
 @contextlib.contextmanager
 def running():
-    """Yields the admin's token."""
+    """Yields the server's process, and the admin's token."""
     settings = dict(os.environ, ADMIN_NAME="admin", ADMIN_PASSWORD=PASSWORD)
     server = subprocess.Popen([os.environ["PROGRAM"]], env=settings)
     try:
@@ -36,7 +36,7 @@ def running():
                 break
             time.sleep(0.1)
         login = call("POST", "/login", body={"name": "admin", "password": PASSWORD})
-        yield json.loads(login)["token"]
+        yield server, json.loads(login)["token"]
     finally:
         server.terminate()
         server.wait()
