@@ -1,7 +1,8 @@
 import keys
 import tasks
-import server/scenarios { Reply, TestClient }
+import server/scenarios { Reply, TestClient, anonymous }
 import server/test_db
+import server/two_worlds
 import ./scenes { hire, session_of, upload_sample, values_found, with_server }
 
 with scenarios, Keys, keys.KeyChecks = scenes.test_keys()
@@ -60,4 +61,45 @@ test "of two searches that are saved at once, only one gets the last place" {
     expect tasks.map_index(2, i => try_saving(admin, "last {i}", "true").status()).sorted()
       == [201, 409]
   })
+}
+
+test "nobody else can tell what a person's saved search is called or what it looks for" {
+  set_time_limit(5m)
+  two_worlds.run(with_server, worlds => {
+    upload_sample()
+    (otto, olga, admin) = (hire("otto", "operator"), hire("olga", "operator"), session_of("admin"))
+    saved = worlds.secretly_either(
+      owner: otto,
+      outsiders: [olga, admin, anonymous()],
+      () => try_saving(otto, "cold", "value < 0"),
+      () => try_saving(otto, "hot", "value > 0"),
+    )
+    _ = try_saving(olga, "cold", "value < 0")
+    worlds.also_get([
+      "/readings?saved={saved.int_at("id")}",
+      "/readings.csv?saved={saved.int_at("id")}",
+    ])
+  })
+}
+
+test "nobody else can tell that a search was saved, except by the next one's id" {
+  set_time_limit(5m)
+  two_worlds.run(
+    with_server,
+    worlds => {
+      upload_sample()
+      (otto, olga, admin) =
+        (hire("otto", "operator"), hire("olga", "operator"), session_of("admin"))
+      saved = worlds.secretly(
+        owner: otto,
+        outsiders: [olga, admin, anonymous()],
+        () => try_saving(otto, "cold", "value < 0"),
+      )
+      worlds.also_get([
+        "/readings?saved={saved.int_at("id")}",
+        "/readings.csv?saved={saved.int_at("id")}",
+      ])
+    },
+    except: ["POST /searches"],
+  )
 }
