@@ -37,6 +37,7 @@ pub fn parse(bytes: [u8]) -> List<Record> {
       }
     }
 
+    // If a sensor wrote these bytes, its next record starts here.
     prove every sent: List<Record> {
       if encoding(sent) == bytes {
         records.size < sent.size and appears_at(bytes, record_encoding(sent[records.size]), at)
@@ -113,7 +114,6 @@ proof fn each_record_follows_those_before(records: [Record], index: Int) {
   }
 
   if 0 <= index < records.size - 1 {
-    prove records[..records.size - 1][..index] == records[..index]
     each_record_follows_those_before(records[..records.size - 1], index)
   }
 }

@@ -43,7 +43,6 @@ pub fn of(sensor: Str, outcomes: [Outcome]) -> List<NewReading>? {
 
   var rows = List<NewReading>()
   for at, outcome in outcomes {
-    invariant are_rows_of(rows, sensor, outcomes[..at])
     invariant rows.size == reading_count(outcomes[..at]) and rows.size <= max_per_batch
 
     :decoded(frame) = outcome else continue

@@ -15,8 +15,6 @@ pub fn Receipt.of(outcomes: [Outcome], stored: Int) -> Receipt {
 
   var rejected = List<RejectedFrame>()
   for frame, outcome in outcomes {
-    invariant are_rejections_of(rejected, outcomes[..frame])
-
     if outcome is :rejected(reason) { rejected.push(RejectedFrame { frame, reason }) }
   }
 
