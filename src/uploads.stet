@@ -75,7 +75,7 @@ fn store_batch(edit tx: Tx, sensor: Sensor, bytes: [u8]) -> Receipt {
 
   // Nothing else refuses a batch. In particular, a rejected frame doesn't.
   claim if fails {
-    batch.parse failed _
+    batch.parse(bytes) failed _
       or versions.named_in failed _
       or Tx.insert_all failed _
       or any decoder.decode(_, _) returned outcomes { decoder.reading_count(outcomes) > 100_000 }
