@@ -14,6 +14,7 @@
 5. A sensor's key only uploads that sensor's readings, and once it's revoked it stores nothing more.
 6. A batch is stored whole or not at all, and a retry with the same idempotency key isn't stored twice.
 7. A search or a download has every reading that matches, once, and no others.
+8. A reading is never changed or deleted.
 
 ## Other rules
 - A version is 0 to 65,535, and has 1 to 500 fields, whose names differ and have 1 to 64 characters.
@@ -23,8 +24,8 @@
 - Revoking a key keeps the sensor's readings. It waits for uploads that are under way.
 - A frame's time is the sensor's word, and isn't compared with the server's clock.
 - A batch that's sent twice without an idempotency key is stored twice.
-- Readings are never deleted, and a sensor has no quota.
-- Everyone who's signed in sees all readings. A saved search is its owner's alone, and is deleted with their account. Each person can have 1,000, with different names.
+- A sensor has no quota.
+- Everyone who's signed in sees all readings. A saved search is its owner's alone, and is deleted with their account. Each person can have 1,000, with different names. Their ids come from one counter, so a gap shows how many the others have saved.
 - A download has no size limit. Neither it nor a search of several pages is a snapshot. Each has every match that was stored when it began, and may have some that were stored since, even part of a batch.
 - A download that fails partway is broken off, so the client gets an error and not a shorter file.
 - In a download, a name that a spreadsheet would run or change has a ' before it. Values have all their digits, though a spreadsheet may round those of over 15.
