@@ -56,3 +56,13 @@ test "a version that couldn't be decoded is refused" {
     expect admin.get("/schemas").int_at("items.size") == 0
   })
 }
+
+test "a version can have 500 fields with long names" {
+  with_server(() => {
+    admin = session_of("admin")
+    fields =
+      List.filled_by(500, at => unsigned("{at}".pad_start(64, 'x'), 18, "0.000003814697265625"))
+    expect try_registering(admin, 1, fields).status() == 201
+    expect admin.get("/schemas/1").int_at("fields.size") == 500
+  })
+}
