@@ -1,6 +1,6 @@
 #!/usr/bin/env python3
-"""Sends the largest schema, batches and filter that the limits allow, and revokes a busy key."""
-import json, time
+"""Sends the largest schema, saved search, batches and filter that the limits allow, and revokes a busy key."""
+import itertools, json, time
 from concurrent.futures import ThreadPoolExecutor
 from urllib.parse import quote
 
@@ -15,6 +15,26 @@ def one_bit_fields(count, name_start):
 
 def filled_with(version, record):
     return marker(version) + record * ((MAX_BODY - 3) // len(record))
+
+
+def check_largest_json(admin):
+    """What's within the limits is accepted and reads back, however a client spells its JSON."""
+    characters = ["x", '"', "\x01", "\N{DEGREE SIGN}", "\N{THERMOMETER}"]
+    spellings = [{"ensure_ascii": False, "separators": (",", ":")}, {"ensure_ascii": True, "indent": 8}]
+    for version, (character, spelling) in enumerate(itertools.product(characters, spellings), 65_000):
+        fields = [
+            {"name": f"{n:03}".rjust(64, character), "width": 64, "signed": False, "scale": "0.123456789012345678"}
+            for n in range(500)
+        ]
+        schema = {"version": version, "fields": fields}
+        call("POST", "/schemas", admin, json.dumps(schema, **spelling), 201)
+        assert json.loads(call("GET", "/schemas", admin))["items"][-1] == schema
+
+        search = {"name": f"{version}".rjust(100, character), "filter": f"field = '{character * 9_990}'"}
+        call("POST", "/searches", admin, json.dumps(search, **spelling), 201)
+        saved = json.loads(call("GET", "/searches", admin))["items"][-1]
+        assert search.items() <= saved.items()
+        assert download(admin, f"saved={saved['id']}") == []
 
 
 def check_largest_batches(admin):
@@ -67,5 +87,6 @@ def check_revoking_a_busy_key(admin):
 
 
 with running() as (_, admin):
+    check_largest_json(admin)
     check_largest_batches(admin)
     check_revoking_a_busy_key(admin)

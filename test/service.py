@@ -5,7 +5,7 @@ PASSWORD = "a password for the scripts"
 
 
 def call(method, path, token=None, body=None, status=200, idempotency_key=None):
-    """Sends bytes as they are and anything else as JSON. Returns the reply's bytes."""
+    """Sends bytes as they are and anything else as JSON, which a str already is. Returns the reply's bytes."""
     headers = {"authorization": f"Bearer {token}"} if token else {}
     if idempotency_key:
         headers["idempotency-key"] = idempotency_key
@@ -13,7 +13,7 @@ def call(method, path, token=None, body=None, status=200, idempotency_key=None):
         headers["content-type"] = "application/octet-stream"
     elif body is not None:
         headers["content-type"] = "application/json"
-        body = json.dumps(body, ensure_ascii=False, separators=(",", ":")).encode()
+        body = (body if isinstance(body, str) else json.dumps(body)).encode()
     request = urllib.request.Request(os.environ["URL"] + path, body, headers, method=method)
     try:
         reply = urllib.request.urlopen(request, timeout=300)
