@@ -12,15 +12,20 @@ import ./access { Paging, Searches }
 import ./readings
 
 pub fn add_routes(edit router: http.Router<Text>) {
-  router.change("POST /searches", save)
+  // A character can take 12 bytes in JSON.
+  router.with(http.Options { max_body: max_filter_chars * 16 }, group => {
+    group.change("POST /searches", save)
+  })
+
   router.read("GET /searches", list)
   router.change("DELETE /searches/:id", remove)
 }
 
 const max_searches_each = 1_000
+const max_filter_chars = 10_000
 
 type Name = Text where 1 <= it.char_count() <= 100
-type FilterText = Text where 1 <= it.char_count() <= 10_000
+type FilterText = Text where 1 <= it.char_count() <= max_filter_chars
 
 data NewSearch is Json { name: Name, filter: FilterText }
 data Saved is Json, Row { id: Id<Searches>, name: Text, filter: Text }

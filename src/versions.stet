@@ -12,7 +12,11 @@ import ./decoder { Schemas }
 import ./schema { Field, Version }
 
 pub fn add_routes(edit router: http.Router<Text>) {
-  router.change("POST /schemas", register)
+  // A character can take 12 bytes in JSON, so a field may need a kilobyte.
+  router.with(http.Options { max_body: max_fields * 2_048 }, group => {
+    group.change("POST /schemas", register)
+  })
+
   router.read("GET /schemas", list)
   router.read("GET /schemas/:version", show)
 }
