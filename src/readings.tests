@@ -30,6 +30,15 @@ test "readings are found by sensor, field and time, oldest first" {
   })
 }
 
+test "a bound that's a nanosecond after a reading is after it" {
+  with_server(() => {
+    upload_sample()
+    admin = session_of("admin")
+    expect values_found(admin, "from=1970-01-01T00:01:00.000000001Z") == ["2.5", "30"]
+    expect values_found(admin, "to=1970-01-01T00:00:00.000000001Z") == ["0.5", "10"]
+  })
+}
+
 test "a filter narrows a search, and a bad one is refused" {
   with_server(() => {
     upload_sample()
