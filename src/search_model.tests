@@ -267,3 +267,51 @@ test "a search and its download have the readings that match, once each and olde
     for search in searches { check_search(admin, search, model) }
   })
 }
+
+// ## Times that are finer than a millisecond
+
+// Every place of a fraction, and both ends of a second.
+const nanos_tried: List<Int> =
+  [0, 999, 999_999_999] + List.filled_by(9, place => Int(10).pow(place))
+
+test "a search's time is compared with all of its digits, or the search is refused" {
+  with_server(() => {
+    admin = session_of("admin")
+    register_versions(admin)
+    sent = List.filled_by(3, seconds => Sent {
+      is_second_version: false,
+      seconds,
+      first: 0,
+      second: 0,
+      is_short: false,
+    })
+
+    expect send(add_sensor(admin, "n-1"), sent.flat_map(one => one.records())).status() == 200
+    model = sent.flat_map(one => one.readings(:lower))
+
+    for nanos in nanos_tried {
+      fraction = nanos.zero_pad(9)
+      for moment in ["1970-01-01T00:00:01.{fraction}Z", "1970-01-01T05:30:01.{fraction}+05:30"] {
+        for operator in Operator.all {
+          expected =
+            model.filter(reading => operator.holds(reading.ms * 1_000_000, 1_000_000_000 + nanos))
+          if operator is :at_least | :less {
+            bound = "{if operator is :less { "to" } else { "from" }}={moment.percent_encode()}"
+            expect listed(admin, "&{bound}", 20) == expected
+            expect downloaded(admin, bound) == expected
+          }
+
+          // The library that reads a filter can't tell these times from the whole second.
+          filter = "time {operator.text} {moment}"
+          if 0 < nanos < 1_000 {
+            expect admin.get("/readings?filter={filter.percent_encode()}").status() == 400
+            search = json.object().put("name", filter).put("filter", filter)
+            expect admin.post("/searches", search.finish()).status() == 400
+          } else {
+            expect listed(admin, "&filter={filter.percent_encode()}", 20) == expected
+          }
+        }
+      }
+    }
+  })
+}
