@@ -27,6 +27,7 @@
 - A sensor has no quota.
 - Everyone who's signed in sees all readings. A saved search is its owner's alone, and is deleted with their account. Each person can have 1,000, with different names. Their ids come from one counter, so a gap shows how many the others have saved.
 - A saved search's name has 1 to 100 characters, and its filter up to 10,000. A search can make 499 comparisons in all, counting each value of an `in`, and gets 400 beyond that.
+- `from` and `to` are read to the nanosecond. A filter gets 400 if it has a time that's less than a microsecond after a whole second, even in quotes. A date in a filter is its midnight in UTC, so `time <= 2027-01-15` leaves out nearly all of that day.
 - A download has no size limit. Neither it nor a search of several pages is a snapshot. Each has every match that was stored when it began, and may have some that were stored since, even part of a batch.
 - A download that fails partway is broken off, so the client gets an error and not a shorter file.
 - In a download, a name that a spreadsheet would run or change has a ' before it. Values have all their digits, though a spreadsheet may round those of over 15.

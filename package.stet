@@ -8,3 +8,6 @@ limits src/main.stet
   // One file says which rows a statement can reach.
   only src/access may use server/tables
   nobody may use db.unchecked
+
+  // Other modules call `readings.parse_filter`, which refuses a time that this would misread.
+  only src/readings may use filters.parse

@@ -1,9 +1,11 @@
 // Operators search the readings, by sensor, field and time, or with a filter that they write.
 import csv
+import error
 import filters { Filter }
 import json { Json }
 import sql { Row }
 import tasks
+import time { Timestamp }
 import server/db { Page }
 import server/db_query
 import server/http { SignedIn }
@@ -32,8 +34,8 @@ data Reading is Json, Row {
 data Search is http.Query {
   sensor: Text? = none,
   field: Text? = none,
-  from: Moment? = none,
-  to: Moment? = none,
+  from: Timestamp? = none,
+  to: Timestamp? = none,
   filter: Text? = none,
   saved: Int? = none,  // the id of one of the caller's saved searches
 }
@@ -42,11 +44,39 @@ fn Search.query(self, person: SignedIn<Text>) -> db_query.Query {
   var all = List<Filter>()
   if @sensor is some(name) { all.push(filters.compare("sensor", :equal, :text(name))) }
   if @field is some(name) { all.push(filters.compare("field", :equal, :text(name))) }
-  if @from is some(time) { all.push(filters.compare("time", :at_least, :time(time))) }
-  if @to is some(time) { all.push(filters.compare("time", :less, :time(time))) }
-  if @filter is some(text) { all.push(filters.parse(text)) }
+  if @from is some(start) { all.push(at_or_after(start)) }
+  if @to is some(end) { all.push(before(end)) }
+  if @filter is some(text) { all.push(parse_filter(text)) }
   if @saved is some(id) { all.push(searches.filter_of(person, id)) }
   matching(:all_of(all))
+}
+
+// A Moment has whole microseconds, so a bound's may be a little earlier than the bound.
+fn is_exact(bound: Timestamp) -> Bool { Timestamp.of(bound.moment()) == bound }
+
+fn at_or_after(bound: Timestamp) -> Filter {
+  filters.compare("time", if is_exact(bound) { :at_least } else { :greater }, :time(bound.moment()))
+}
+
+fn before(bound: Timestamp) -> Filter {
+  filters.compare("time", if is_exact(bound) { :less } else { :at_most }, :time(bound.moment()))
+}
+
+pub fn parse_filter(text: Str) -> Filter {
+  error.check(
+    not text.split(':').any(part => is_just_after_a_second(part)),
+    "a time in a filter can't be less than a microsecond after a whole second",
+  )
+
+  filters.parse(text)
+}
+
+// Whether `text` starts with a time's seconds, as in 07.0000001Z, that `filters.parse` would cut to
+// a whole number. Readings have whole seconds, so no other cut changes what a filter finds.
+fn is_just_after_a_second(text: Str) -> Bool {
+  fraction = text.bytes.slice(2, text.size) else return false
+  dropped = fraction.strip_prefix(".000000") else return false
+  dropped.get(dropped.skip(0, "0")) is some(next) and next.is_digit()
 }
 
 // Oldest first. Ties go by id, which keeps a batch's frames and a frame's fields in order.

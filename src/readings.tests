@@ -36,6 +36,7 @@ test "a bound that's a nanosecond after a reading is after it" {
     admin = session_of("admin")
     expect values_found(admin, "from=1970-01-01T00:01:00.000000001Z") == ["2.5", "30"]
     expect values_found(admin, "to=1970-01-01T00:00:00.000000001Z") == ["0.5", "10"]
+    expect values_found(admin, "to=9999-12-31T23:59:59.999999999Z").size == 6
   })
 }
 

@@ -31,7 +31,7 @@ data NewSearch is Json { name: Name, filter: FilterText }
 data Saved is Json, Row { id: Id<Searches>, name: Text, filter: Text }
 
 fn save(person: SignedIn<Text>, edit tx: Tx, new: NewSearch) -> Created<Saved> {
-  readings.check_filter(filters.parse(new.filter))
+  readings.check_filter(readings.parse_filter(new.filter))
   own = access.own_searches(person)
   if row.required(tx.one<Int>("select count(*) from {own}")) >= max_searches_each {
     fail error.conflict(
@@ -59,5 +59,5 @@ fn remove(person: SignedIn<Text>, edit tx: Tx, id: Int) {
 
 // Someone else's search gets 404, as if it didn't exist.
 pub fn filter_of(person: SignedIn<Text>, id: Int) -> Filter {
-  filters.parse(error.found(db.find<Saved>(access.own_searches(person), id)).filter)
+  readings.parse_filter(error.found(db.find<Saved>(access.own_searches(person), id)).filter)
 }
