@@ -105,6 +105,16 @@ test "a download of several pages has each reading once, and runs no name as a f
   })
 }
 
+test "a download marks names that a spreadsheet would turn into dates" {
+  with_server(() => {
+    admin = session_of("admin")
+    expect try_registering(admin, 1, [unsigned("oct1", 4), unsigned("heat1", 4)]).status() == 201
+    expect send(add_sensor(admin, "MAR-12"), [:marker(1), frame(0, [0])]).status() == 200
+    expect sheet_of(admin.get("/readings.csv"))[1..].map(row => "{row[0]} {row[1]}")
+      == ["'MAR-12 'oct1", "'MAR-12 heat1"]
+  })
+}
+
 test "uploads between a search's pages don't make it skip or repeat a reading" {
   with_server(() => {
     admin = session_of("admin")
