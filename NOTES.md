@@ -30,5 +30,5 @@
 - `from` and `to` are read to the nanosecond. A filter gets 400 if it has a time that's less than a microsecond after a whole second, even in quotes. A date in a filter is its midnight in UTC, so `time <= 2027-01-15` leaves out nearly all of that day.
 - A download has no size limit. Neither it nor a search of several pages is a snapshot. Each has every match that was stored when it began, and may have some that were stored since, even part of a batch.
 - A download that fails partway is broken off, so the client gets an error and not a shorter file.
-- In a download, a name that a spreadsheet would run or change has a ' before it. Values have all their digits, though a spreadsheet may round those of over 15.
+- In a download, a name that a spreadsheet would run, or turn into a number or a date, has a ' before it, as `007` and `oct-1` do. Only English months are known, and a time with am or pm isn't marked. Values have all their digits, though a spreadsheet may round those of over 15.
 - An admin adds only operators and engineers. To add another admin, start the server with a new ADMIN_NAME.

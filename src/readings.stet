@@ -114,13 +114,13 @@ fn download(person: SignedIn<Text>, edit out: http.Stream, search: Search) {
   query = search.query(person)
   out.send_with(http.bytes(200, sheets.content_type, []).as_attachment("readings.csv"), to => {
     to.add("\u{feff}")  // Without this mark, Excel garbles names that aren't ASCII.
-    var sheet = csv.Writer.for_people(',', [:words, :words])
+    var sheet = csv.Writer.for_people(',')
     sheet.write_row(["sensor", "field", "time", "value", "raw", "version"])
 
     var wanted = db.PageRequest { limit: rows_per_query }
     loop {
       page = tasks.limit_waits(30s, () => query.page<Reading>(wanted))
-      for reading in page.items { sheet.write_row(reading.cells()) }
+      for reading in page.items { reading.write_to(edit sheet) }
       to.add(sheet.take_text())
       if page.next is none { break }
       wanted.after = page.next
@@ -128,4 +128,25 @@ fn download(person: SignedIn<Text>, edit out: http.Stream, search: Search) {
   })
 }
 
-fn Reading.cells(self) -> List<Text> { [@sensor, @field, "{@time}", @value, @raw, "{@version}"] }
+fn Reading.write_to(self, edit sheet: csv.Writer) {
+  sheet.write_row_with_nulls(
+    [@sensor, @field, "{@time}", @value, @raw, "{@version}"],
+    nulls: [],
+    kinds: [format_of(@sensor), format_of(@field)],
+  )
+}
+
+const months: List<Text> = [
+  "january", "february", "march", "april", "may", "june", "july", "august", "september", "october",
+  "november", "december",
+]
+
+const around_a_month = ascii_set("0123456789-/., ")
+
+// A spreadsheet reads oct-1 as a date. Only :codes marks that, but it would mark north-1 as well.
+fn format_of(name: Str) -> csv.ColumnFormat {
+  word = name.trim_chars(around_a_month)
+  is_month =
+    word.size >= 3 and months.any(month => month.first_bytes(word.size).equals_no_case_ascii(word))
+  if is_month { :codes } else { :words }
+}
