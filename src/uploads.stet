@@ -33,15 +33,24 @@ fn upload(
     }
   }
 
+  // It's stored once at most, and the reply has the receipt from that, or a retry's first one.
+  claim store_batch.calls.size <= 1
+  claim if succeeds { reply_with called }
+  claim before reply_with(written) {
+    store_batch returned written or Tx.once<Receipt> returned :repeat(written)
+  }
+
   sensor = access.admit_sensor(edit tx, caller)
   key = idempotency_key(request, sensor, body)
   match tx.once(key, same => store_batch(edit same, sensor, body.bytes)) {
-    :first(first) => http.json(200, json.encode(first))
-    :repeat(first) => http.json(200, json.encode(first)).header("x-already-done", "1")
+    :first(first) => reply_with(first)
+    :repeat(first) => reply_with(first).header("x-already-done", "1")
     :different => fail error.conflict("that key was used for another batch", code: "key_reused")
     :running => fail repeats.still_running()
   }
 }
+
+fn reply_with(written: Receipt) -> http.Response { http.json(200, json.encode(written)) }
 
 // It belongs to the sensor. The router's own would belong to the sensor's API key, and so be
 // forgotten when that's revoked.
@@ -58,6 +67,9 @@ fn store_batch(edit tx: Tx, sensor: Sensor, bytes: [u8]) -> Receipt {
       reading_rows.are_rows_of(items, sensor.name, outcomes)
     }
   }
+
+  // Nothing else is sent to the database.
+  claim never uses db.Db except [Tx.insert_all, versions.named_in]
 
   claim before decoder.decode(records, schemas) {
     batch.encoding(records) == bytes and any versions.named_in(_, asked) returned found {
