@@ -1,6 +1,6 @@
 import keys
 import tasks
-import server/scenarios { Reply, TestClient, anonymous }
+import server/scenarios { Reply, TestClient, anonymous, as_user }
 import server/test_db
 import server/two_worlds
 import ./scenes { hire, session_of, upload_sample, values_found, with_server }
@@ -63,11 +63,24 @@ test "of two searches that are saved at once, only one gets the last place" {
   })
 }
 
+// two_worlds can't make up a password, so this shows it how to call that route.
+fn after_password_change(person: TestClient) -> TestClient {
+  same = scenes.password_of(person.name)
+  reply =
+    person.post("/password", json.object().put("password", same).put("new_password", same).finish())
+  as_user(person.name).with_login(reply)
+}
+
+fn owner_and_outsiders() -> (TestClient, TestClient, TestClient) {
+  (otto, olga) = (hire("otto", "operator"), hire("olga", "operator"))
+  (otto, after_password_change(olga), after_password_change(session_of("admin")))
+}
+
 test "nobody else can tell what a person's saved search is called or what it looks for" {
   set_time_limit(5m)
   two_worlds.run(with_server, worlds => {
     upload_sample()
-    (otto, olga, admin) = (hire("otto", "operator"), hire("olga", "operator"), session_of("admin"))
+    (otto, olga, admin) = owner_and_outsiders()
     saved = worlds.secretly_either(
       owner: otto,
       outsiders: [olga, admin, anonymous()],
@@ -88,8 +101,7 @@ test "nobody else can tell that a search was saved, except by the next one's id"
     with_server,
     worlds => {
       upload_sample()
-      (otto, olga, admin) =
-        (hire("otto", "operator"), hire("olga", "operator"), session_of("admin"))
+      (otto, olga, admin) = owner_and_outsiders()
       saved = worlds.secretly(
         owner: otto,
         outsiders: [olga, admin, anonymous()],
