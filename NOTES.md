@@ -5,6 +5,10 @@
 - **Is a frame that's longer than its fields an error?** SPEC.md only rejects one that's too short, so the spare bits are ignored. A sensor that names a version with too few fields goes unnoticed.
 - **Should rejected frames be kept?** They aren't. The reply lists them, so a sensor that used a version before it was registered has to send those frames again.
 - **Should a revocation forget a sensor's idempotency keys?** It doesn't, or a retry with the next key would be stored twice (rule 6). So a replacement device that counts from 1 again, or follows a thief who guessed its numbers, can get 409 for up to a day, and has to choose other keys.
+- **Should a sensor have a quota?** It has none. A batch of 14 KB can hold 100,000 readings, which take some 30 MB and are never deleted, whatever times they claim. So a stolen key can fill the disk until it's revoked, and delay other sensors by 15 s or more. A quota would also hold back a sensor that has a backlog.
+- **Should a revocation ignore its idempotency key?** It doesn't, so a late retry can't end a newer key. But a script that revokes a sensor twice in a day under one idempotency key gets 204 with `x-already-done`, and the newer key still works.
+- **Are 18 decimal places enough for a scale?** 2^-19 needs more, and so does 180/2^31, which is usual for a GPS position. Such a scale is refused, so the engineer has to round it. `raw` is still exact.
+- **Should a search refuse a parameter that it doesn't know?** It ignores one, and an empty one too. So `?sensr=north` and `?sensor=` find every sensor's readings.
 
 ## What must always hold
 1. A reading is exactly what the sensor sent: the number whose w-bit form is the field's bits, at any offset, times the field's scale with no rounding.
@@ -24,11 +28,12 @@
 - Revoking a key keeps the sensor's readings. It waits for uploads that are under way.
 - A frame's time is the sensor's word, and isn't compared with the server's clock.
 - A batch that's sent twice without an idempotency key is stored twice.
-- A sensor has no quota.
+- A batch whose markers name about 1,000 of the largest versions gets 500 and stores nothing. One that has a whole frame for each marker can't name that many and still be within 100,000 readings.
 - Everyone who's signed in sees all readings. A saved search is its owner's alone, and is deleted with their account. Each person can have 1,000, with different names. Their ids come from one counter, so a gap shows how many the others have saved.
 - A saved search's name has 1 to 100 characters, and its filter up to 10,000. A search can make 499 comparisons in all, counting each value of an `in`, and gets 400 beyond that.
 - `from` and `to` are read to the nanosecond. A filter gets 400 if it has a time that's less than a microsecond after a whole second, even in quotes. A date in a filter is its midnight in UTC, so `time <= 2027-01-15` leaves out nearly all of that day.
 - A download has no size limit. Neither it nor a search of several pages is a snapshot. Each has every match that was stored when it began, and may have some that were stored since, even part of a batch.
-- A download that fails partway is broken off, so the client gets an error and not a shorter file.
+- Finding a page of a search or a download can take 30 s at most, so a filter that has to read a large table may need a sensor, a field or a time range too.
+- A download that fails partway is broken off, so the client gets an error and not a shorter file. So is a removed person's, within 30 s.
 - In a download, a name that a spreadsheet would run, or turn into a number or a date, has a ' before it, as `007` and `oct-1` do. Only English months are known, and a time with am or pm isn't marked. Values have all their digits, though a spreadsheet may round those of over 15.
 - An admin adds only operators and engineers. To add another admin, start the server with a new ADMIN_NAME.
