@@ -1,11 +1,6 @@
 # Notes
 
 ## Open questions
-- **What do the sensors really send?** SPEC.md gives no wire format, so README.md defines one: fields are packed most significant bit first, and each frame has its own time in whole seconds. Check that against the firmware.
-- **Is a frame that's longer than its fields an error?** SPEC.md only rejects one that's too short, so the spare bits are ignored. A sensor that names a version with too few fields goes unnoticed.
-- **Should rejected frames be kept?** They aren't. The reply lists them, so a sensor that used a version before it was registered has to send those frames again.
-- **Should a revocation forget a sensor's idempotency keys?** It doesn't, or a retry with the next key would be stored twice (rule 6). So a replacement device that counts from 1 again, or follows a thief who guessed its numbers, can get 409 for up to a day, and has to choose other keys.
-- **Should a sensor have a quota?** It has none. A batch of 14 KB can hold 100,000 readings, which take some 30 MB and are never deleted, whatever times they claim. So a stolen key can fill the disk until it's revoked, and delay other sensors by 15 s or more. A quota would also hold back a sensor that has a backlog.
 - **Should a revocation ignore its idempotency key?** It doesn't, so a late retry can't end a newer key. But a script that revokes a sensor twice in a day under one idempotency key gets 204 with `x-already-done`, and the newer key still works.
 - **Are 18 decimal places enough for a scale?** 2^-19 needs more, and so does 180/2^31, which is usual for a GPS position. Such a scale is refused, so the engineer has to round it. `raw` is still exact.
 - **Should a search refuse a parameter that it doesn't know?** It ignores one, and an empty one too. So `?sensr=north` and `?sensor=` find every sensor's readings.
@@ -21,10 +16,14 @@
 8. A reading is never changed or deleted.
 
 ## Other rules
+- The wire format is the one in README.md.
+- Spare bits and bytes after a frame's last field are ignored, so a sensor that names a version with too few fields goes unnoticed.
+- Rejected frames aren't kept. The reply lists them, so a sensor that used a version before it was registered has to send those frames again.
+- There's no quota on what a sensor stores, since a backlog has to get through. The remedy for a stolen key is to revoke it.
 - A version is 0 to 65,535, and has 1 to 500 fields, whose names differ and have 1 to 64 characters.
 - A sensor's name has 1 to 64 ASCII letters, digits, hyphens or underscores. A sensor is never renamed or removed.
 - A sensor has one key at a time. A new key ends the old one.
-- Idempotency keys belong to the sensor, and outlast a revocation. A different batch under one that was used in the last day gets 409 and stores nothing. A retry gets the first reply, so rejected frames are sent again under a new one.
+- A sensor's idempotency keys outlast a revocation. A different batch under one that was used in the last day gets 409 and stores nothing, even from a replacement device. A retry gets the first reply, so rejected frames are sent again under a new one.
 - Revoking a key keeps the sensor's readings. It waits for uploads that are under way.
 - A frame's time is the sensor's word, and isn't compared with the server's clock.
 - A batch that's sent twice without an idempotency key is stored twice.
