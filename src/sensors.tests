@@ -1,6 +1,6 @@
 import keys
-import server/scenarios
-import ./scenes { hire, session_of, try_issuing, with_server }
+import server/scenarios { Reply, TestClient }
+import ./scenes { add_sensor, hire, send, session_of, try_issuing, with_new_key, with_server }
 
 with scenarios, Keys, keys.KeyChecks = scenes.test_keys()
 
@@ -36,5 +36,29 @@ test "an operator can't manage sensors" {
     expect otto.post("/sensors", `{"name":"south"}`).status() == 403
     expect try_issuing(otto, "north").status() == 403
     expect otto.delete("/sensors/north/key").status() == 403
+  })
+}
+
+fn revoke_under(by: TestClient, idempotency_key: Str) -> Reply {
+  by.with_header("idempotency-key", idempotency_key).delete("/sensors/north/key")
+}
+
+test "a repeated revocation doesn't pass for a success while a newer key works" {
+  with_server(() => {
+    admin = session_of("admin")
+    _ = add_sensor(admin, "north")
+    expect revoke_under(admin, "r1").status() == 204
+    expect revoke_under(admin, "r1").status() == 204
+
+    north = with_new_key(admin, "north")
+    refusal = revoke_under(admin, "r1")
+    expect refusal.status() == 409
+    expect refusal.text_at("error")
+      == "the sensor still has a working key, and ending it takes a new idempotency key"
+    expect send(north, []).status() == 200
+
+    expect revoke_under(admin, "r2").status() == 204
+    expect send(north, []).status() == 401
+    expect revoke_under(admin, "r1").status() == 204
   })
 }
