@@ -1,5 +1,6 @@
 import keys
-import server/scenarios { Reply, TestClient }
+import tasks
+import server/scenarios { Reply, TestClient, becomes_true, move_clock }
 import ./scenes { add_sensor, hire, send, session_of, try_issuing, with_new_key, with_server }
 
 with scenarios, Keys, keys.KeyChecks = scenes.test_keys()
@@ -60,5 +61,79 @@ test "a repeated revocation doesn't pass for a success while a newer key works" 
     expect revoke_under(admin, "r2").status() == 204
     expect send(north, []).status() == 401
     expect revoke_under(admin, "r1").status() == 204
+  })
+}
+
+type Person = admin | eve
+type Label = r1 | r2
+type Step = issue(Person) | revoke(Person) | revoke_under(Person, Label) | pass_13_hours
+
+fn works(key: TestClient) -> Bool {
+  status = send(key, []).status()
+  expect status is 200 | 401
+  status == 200
+}
+
+test "a revocation gets 204 just when it leaves no working key, and a repeat ends none" (
+  steps: [Step; 12],
+) {
+  set_time_limit(5m)
+  with_server(() => {
+    var issued: List<TestClient> = [add_sensor(hire("eve", "engineer"), "north")]
+    var has_key = true, hours = 0, used_at = Map<(Person, Label), Int>()
+    for step in steps {
+      match step {
+        :issue(person) => {
+          issued.push(with_new_key(session_of(person.name), "north"))
+          has_key = true
+        }
+        :revoke(person) => {
+          expect session_of(person.name).delete("/sensors/north/key").status() == 204
+          has_key = false
+        }
+        :revoke_under(person, label) => {
+          if not (used_at.get((person, label)) is some(then) and hours - then < 24) {
+            used_at[(person, label)] = hours
+            has_key = false
+          }
+
+          status = revoke_under(session_of(person.name), label.name).status()
+          expect (status == 204) == not issued.any(key => works(key))
+          expect status == if has_key { 409 } else { 204 }
+        }
+        :pass_13_hours => {
+          move_clock(13h)
+          hours += 13
+        }
+      }
+
+      for at, key in issued { expect works(key) == (has_key and at == issued.size - 1) }
+    }
+  })
+}
+
+test "whatever fails, a repeated revocation neither ends a newer key nor says that it did" {
+  set_time_limit(5m)
+  with_server(() => {
+    admin = session_of("admin")
+    _ = add_sensor(admin, "north")
+    expect revoke_under(admin, "r1").status() == 204
+    north = with_new_key(admin, "north")
+
+    expect simulate(() => revoke_under(admin, "r1")).end is not :status(204)
+    expect becomes_true(5m, () => revoke_under(admin, "r1").end is :status(409))
+    expect works(north)
+  })
+}
+
+test "a revocation and its retries at the same time all end the key" {
+  with_server(() => {
+    admin = session_of("admin")
+    north = add_sensor(admin, "north")
+    outcomes = simulate(only: [], () => {
+      tasks.map_index(3, _ => (revoke_under(admin, "r1").status(), works(north)))
+    })
+
+    expect outcomes == [(204, false), (204, false), (204, false)]
   })
 }
