@@ -1,7 +1,6 @@
 # Notes
 
 ## Open questions
-- **Should a revocation ignore its idempotency key?** It doesn't, so a late retry can't end a newer key. But a script that revokes a sensor twice in a day under one idempotency key gets 204 with `x-already-done`, and the newer key still works.
 - **Are 18 decimal places enough for a scale?** 2^-19 needs more, and so does 180/2^31, which is usual for a GPS position. Such a scale is refused, so the engineer has to round it. `raw` is still exact.
 - **Should a search refuse a parameter that it doesn't know?** It ignores one, and an empty one too. So `?sensr=north` and `?sensor=` find every sensor's readings.
 
@@ -14,6 +13,7 @@
 6. A batch is stored whole or not at all, and a retry with the same idempotency key isn't stored twice.
 7. A search or a download has every reading that matches, once, and no others.
 8. A reading is never changed or deleted.
+9. A revocation that's answered with 204 has left the sensor without a working key.
 
 ## Other rules
 - The wire format is the one in README.md.
@@ -25,6 +25,7 @@
 - A sensor has one key at a time. A new key ends the old one.
 - A sensor's idempotency keys outlast a revocation. A different batch under one that was used in the last day gets 409 and stores nothing, even from a replacement device. A retry gets the first reply, so rejected frames are sent again under a new one.
 - Revoking a key keeps the sensor's readings. It waits for uploads that are under way.
+- A revocation that repeats one of the same engineer's idempotency keys of the last day ends no key. It gets 204 if the sensor has none, and 409 if it has a newer one, which only a new idempotency key ends.
 - A frame's time is the sensor's word, and isn't compared with the server's clock.
 - A batch that's sent twice without an idempotency key is stored twice.
 - A batch whose markers name about 1,000 of the largest versions gets 500 and stores nothing. One that has a whole frame for each marker can't name that many and still be within 100,000 readings.

@@ -21,7 +21,7 @@ pub fn add_routes(edit router: http.Router<Text>) {
 
   // A stolen key's uploads may each take their whole time limit, and this has to outlast them.
   router.with(http.Options { time_limit: 2m }, group => {
-    group.change("DELETE /sensors/:name/key", revoke_key)
+    group.write("DELETE /sensors/:name/key", revoke_key)
   })
 }
 
@@ -81,7 +81,24 @@ fn issue_key(
 }
 
 // This waits for the key's uploads that are under way, so none is saved after it has answered.
-fn revoke_key(engineer: Engineer, edit tx: Tx, name: Name) {
-  tx.must_change("update {access.sensors_for(engineer)} set key_id = null where name = {name}")
-  api_keys_sql.revoke_device_keys(edit tx, name)
+fn revoke_key(engineer: Engineer, request: Request, name: Name) -> Response {
+  response = idempotency_sql.write(request, engineer.caller, tx => {
+    tx.must_change("update {access.sensors_for(engineer)} set key_id = null where name = {name}")
+    api_keys_sql.revoke_device_keys(edit tx, name)
+    http.empty(204)
+  })
+
+  // A repeat ends no key, since it may be a late retry. So the first reply may no longer be true.
+  if response.is_repeat and has_key(name) {
+    fail error.conflict(
+      "the sensor still has a working key, and ending it takes a new idempotency key",
+      code: "newer_key",
+    )
+  }
+
+  response
+}
+
+fn has_key(name: Name) -> Bool {
+  error.found(db.one<Bool>("select key_id is not null from {access.sensors()} where name = {name}"))
 }
