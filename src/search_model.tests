@@ -268,6 +268,61 @@ test "a search and its download have the readings that match, once each and olde
   })
 }
 
+// ## Slips
+
+// Every name that's one keystroke from this one, and some ways that clients decorate a name.
+fn misspellings(name: Str) -> List<Text> {
+  var names: List<Text> = ["", "{name}[]", "{name} ", "{name}\u{0}", "?{name}", "amp;{name}"]
+  for at in 0..name.size {
+    (start, letter, end) = (name[..at], name[at..at + 1], name[at + 1..])
+    for typed in ["", letter.upper_ascii(), letter.repeat(2)] { names.push("{start}{typed}{end}") }
+  }
+
+  names
+}
+
+fn expect_refusal(by: TestClient, query: Str, naming: Str) {
+  for path in ["/readings", "/readings.csv"] {
+    refusal = by.get("{path}?{query}")
+    expect refusal.status() == 400
+    expect (json.parse(refusal.body).at("field").opt_text() else "") == naming
+  }
+}
+
+test "a condition is applied or refused, however it's written and whatever is beside it" (
+  upload: Upload,
+  parts: [Part; 2],
+  other_name: Text,
+) {
+  set_time_limit(5m)
+  with_server(() => {
+    admin = session_of("admin")
+    register_versions(admin)
+    sensor = add_sensor(admin, upload.sensor.text)
+    expect send(sensor, upload.frames.flat_map(sent => sent.records())).status() == 200
+    model = upload.frames.flat_map(sent => sent.readings(upload.sensor)).sorted_by(one => one.ms)
+
+    (name, value) = parts[0].parameter(admin)
+    escaped = name.bytes.map(byte => "%{Int(byte).hex(2)}").join("")
+    expected = model.filter(reading => parts[0].holds(reading))
+    expect listed(admin, "&&{escaped}={value.percent_encode()}&", 20) == expected
+    expect downloaded(admin, "{escaped}={value.percent_encode()}") == expected
+
+    (good_name, good_value) = parts[1].parameter(admin)
+    good = "{good_name}={good_value.percent_encode()}"
+    for empty in [name, "{name}=", "{escaped}="] {
+      for query in [empty, "{good}&{empty}", "{empty}&{good}"] {
+        expect_refusal(admin, query, name)
+      }
+    }
+
+    for wrong in misspellings(name) + ["x{other_name.first_bytes(30)}"] {
+      slip = "{wrong.percent_encode()}={value.percent_encode()}"
+      for query in ["{good}&{slip}", "{slip}&{good}"] { expect_refusal(admin, query, wrong) }
+    }
+  })
+}
+
 // ## Times that are finer than a millisecond
 
 // Every place of a fraction, and both ends of a second.
