@@ -2,7 +2,6 @@
 
 ## Open questions
 - **Are 18 decimal places enough for a scale?** 2^-19 needs more, and so does 180/2^31, which is usual for a GPS position. Such a scale is refused, so the engineer has to round it. `raw` is still exact.
-- **Should a search refuse a parameter that it doesn't know?** It ignores one, and an empty one too. So `?sensr=north` and `?sensor=` find every sensor's readings.
 
 ## What must always hold
 1. A reading is exactly what the sensor sent: the number whose w-bit form is the field's bits, at any offset, times the field's scale with no rounding.
@@ -14,6 +13,7 @@
 7. A search or a download has every reading that matches, once, and no others.
 8. A reading is never changed or deleted.
 9. A revocation that's answered with 204 has left the sensor without a working key.
+10. A search never ignores a condition that it was given.
 
 ## Other rules
 - The wire format is the one in README.md.

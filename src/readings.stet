@@ -6,9 +6,10 @@ import json { Json }
 import sql { Row }
 import tasks
 import time { Timestamp }
+import url
 import server/db { Page }
 import server/db_query
-import server/http { SignedIn }
+import server/http { Request, SignedIn }
 import server/owned
 import server/sheets
 import server/verbs { Verbs }
@@ -38,6 +39,24 @@ data Search is http.Query {
   to: Timestamp? = none,
   filter: Text? = none,
   saved: Int? = none,  // the id of one of the caller's saved searches
+}
+
+const conditions: List<Text> = ["sensor", "field", "from", "to", "filter", "saved"]
+
+// The library skips a parameter that it doesn't know, and takes an empty one for none. Either would
+// widen the search. `others` are the route's parameters that aren't in a Search.
+fn check_parameters(request: Request, others: [Text] = []) {
+  (_, query) = request.target().cut('?')
+  for given in url.parse_query(query else "") {
+    if others.has(given.name) { continue }
+    if not conditions.has(given.name) {
+      fail error.with_field(error.bad_request("this route has no such parameter"), given.name)
+    }
+
+    if given.value.is_empty() {
+      fail error.with_field(error.bad_request("it needs a value"), given.name)
+    }
+  }
 }
 
 fn Search.query(self, person: SignedIn<Text>) -> db_query.Query {
@@ -102,7 +121,13 @@ fn matching(filter: Filter) -> db_query.Query {
 // Fails as a search with this filter would, without running it.
 pub fn check_filter(filter: Filter) { _ = matching(filter) }
 
-fn list(person: SignedIn<Text>, search: Search, paging: owned.Wanted<1000>) -> Page<Reading> {
+fn list(
+  person: SignedIn<Text>,
+  request: Request,
+  search: Search,
+  paging: owned.Wanted<1000>,
+) -> Page<Reading> {
+  check_parameters(request, others: ["after", "limit"])
   search.query(person).page<Reading>(paging.page())
 }
 
@@ -110,7 +135,8 @@ const rows_per_query = 5_000
 
 // This has no limit on its size. It sends a page at a time, so a slow client holds no connection to
 // the database. A failure partway breaks the response off, so it can't pass for a whole file.
-fn download(person: SignedIn<Text>, edit out: http.Stream, search: Search) {
+fn download(person: SignedIn<Text>, edit out: http.Stream, request: Request, search: Search) {
+  check_parameters(request)
   query = search.query(person)
   out.send_with(http.bytes(200, sheets.content_type, []).as_attachment("readings.csv"), to => {
     to.add("\u{feff}")  // Without this mark, Excel garbles names that aren't ASCII.
