@@ -1,6 +1,6 @@
 import keys
 import tasks
-import server/scenarios { TestClient, anonymous, becomes_true, move_clock, set_peer, wait }
+import server/scenarios { Reply, TestClient, anonymous, becomes_true, move_clock, set_peer, wait }
 import server/test_db
 import ./fixtures { encode, frame, signed, unsigned }
 import ./scenes { add_sensor, send, session_of, try_registering, with_new_key, with_server }
@@ -243,5 +243,44 @@ test "a batch that was refused doesn't use up its idempotency key" {
     expect north.call_with_bytes("POST", "/batches", encode(two_frames)[..9]).status() == 400
     expect send(north, two_frames).status() == 200
     expect stored() == two_readings
+  })
+}
+
+// ## Four uploads at a time
+
+const one_frame: List<Record> = [:marker(1), frame(0, [0])]
+
+// Starts `meanwhile` while four of this sensor's uploads wait for a slow database. Returns its
+// reply, and whether that came before any of theirs.
+fn beside_four_uploads(sensor: TestClient, meanwhile: concurrent fn() -> Reply) -> (Reply, Bool) {
+  set_peer("sql", :slow(500ms))
+  (ends, (reply, replied_at)) = tasks.all(
+    () => tasks.map_index(4, _ => {
+      expect send(sensor, one_frame).status() == 200
+      Clock.monotonic()
+    }),
+    () => {
+      wait(1s)
+      (meanwhile(), Clock.monotonic())
+    },
+  )
+
+  set_peer("sql", :ok)
+  (reply, ends.all(end => replied_at < end))
+}
+
+test "a sensor's fifth upload at once is told to come back, and another sensor's is stored" {
+  with_server(() => {
+    (admin, north) = set_up()
+    (refusal, is_first) = beside_four_uploads(north, () => send(under_key(north, "b5"), two_frames))
+    expect refusal.status() == 429
+    expect refusal.header("retry-after") == "1" and is_first
+    expect stored().size == 4
+
+    expect send(under_key(north, "b5"), two_frames).int_at("readings") == 2
+    expect stored()[4..] == two_readings
+
+    south = add_sensor(admin, "south")
+    expect beside_four_uploads(north, () => send(south, two_frames)).0.int_at("readings") == 2
   })
 }
