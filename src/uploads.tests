@@ -284,3 +284,90 @@ test "a sensor's fifth upload at once is told to come back, and another sensor's
     expect beside_four_uploads(north, () => send(south, two_frames)).0.int_at("readings") == 2
   })
 }
+
+// Sends six uploads at once, which overlap since the database is slow.
+fn expect_room_for_just_four(sensor: TestClient) {
+  before = stored().size
+  set_peer("sql", :slow(500ms))
+  statuses = tasks.map_index(6, _ => send(sensor, one_frame).status())
+  set_peer("sql", :ok)
+  expect statuses.sorted() == [200, 200, 200, 200, 429, 429]
+  expect stored().size == before + 4
+}
+
+type Ending = stored | repeated | malformed | key_reused | hung_up | timed_out | database_lost
+
+test "an upload that has ended doesn't count, however it ended" {
+  ending = each(Ending.all)
+  with_server(() => {
+    (_, north) = set_up()
+    expect send(under_key(north, "used"), one_frame).status() == 200
+    for _ in 0..5 {
+      match ending {
+        :stored => expect send(north, one_frame).status() == 200
+        :repeated => expect send(under_key(north, "used"), one_frame).status() == 200
+        :malformed => expect north.call_with_bytes("POST", "/batches", [0]).status() == 400
+        :key_reused => expect send(under_key(north, "used"), two_frames).status() == 409
+        :hung_up | :timed_out | :database_lost => {
+          set_peer("sql", :slow(500ms))
+          (reply, _) = tasks.all(
+            () => send(north.with_timeout(if ending is :hung_up { 2s } else { 2m }), one_frame),
+            () => {
+              wait(2s)
+              if ending is :timed_out { set_peer("sql", :stall) }
+              if ending is :database_lost { set_peer("sql", :down) }
+            },
+          )
+          expect reply.end is not :status(200 | 429)
+          set_peer("sql", :ok)
+          wait(1m)
+        }
+      }
+    }
+
+    expect_room_for_just_four(north)
+  })
+}
+
+test "whatever fails during a sensor's uploads, it has room for four afterward" {
+  set_time_limit(5m)
+  with_server(() => {
+    (_, north) = set_up()
+    _ = simulate(() => tasks.map_index(5, _ => send(north, one_frame).end))
+    wait(2m)
+    expect becomes_true(5m, () => send(north, one_frame).end is :status(200))
+    expect_room_for_just_four(north)
+  })
+}
+
+test "an upload whose body is still arriving doesn't count" {
+  with_server(() => {
+    (_, north) = set_up()
+    (statuses, _) = tasks.all(
+      () => tasks.map_index(5, i => send(north.with_slow_body(40s + 1s * i), two_frames).status()),
+      () => {
+        wait(1s)
+        expect_room_for_just_four(north)
+        expect stored().size == 4
+      },
+    )
+    expect statuses == [200, 200, 200, 200, 200]
+  })
+}
+
+test "a key that was ended gets 401, even while the next key has four uploads under way" {
+  with_server(() => {
+    (admin, lost) = set_up()
+    (began_in_time, _) = tasks.all(
+      () => send(lost.with_slow_body(2.5s), two_frames),
+      () => {
+        wait(100ms)
+        expect admin.delete("/sensors/north/key").status() == 204
+        north = with_new_key(admin, "north")
+        expect beside_four_uploads(north, () => send(lost, two_frames)).0.status() == 401
+      },
+    )
+    expect began_in_time.status() == 401
+    expect stored().size == 4
+  })
+}
