@@ -24,8 +24,9 @@
 - A sensor's name has 1 to 64 ASCII letters, digits, hyphens or underscores. A sensor is never renamed or removed.
 - A sensor has one key at a time. A new key ends the old one.
 - A sensor's idempotency keys outlast a revocation. A different batch under one that was used in the last day gets 409 and stores nothing, even from a replacement device. A retry gets the first reply, so rejected frames are sent again under a new one.
-- Revoking a key keeps the sensor's readings. It waits for uploads that are under way.
+- Revoking a key keeps the sensor's readings. It waits for uploads that are under way, but not for a body that's still arriving. That upload stores nothing and gets 401, or 503 if its body took more than a few seconds, and then 401 on a retry.
 - A revocation that repeats one of the same engineer's idempotency keys of the last day ends no key. It gets 204 if the sensor has none, and 409 if it has a newer one, which only a new idempotency key ends.
+- An upload counts toward its sensor's four from when its whole body has arrived until it ends, however it ends. A retry counts too, and can get 429 though its batch is stored. The 429's `Retry-After` is 1 second. A revoked key gets 401 instead.
 - A frame's time is the sensor's word, and isn't compared with the server's clock.
 - A batch that's sent twice without an idempotency key is stored twice.
 - A batch whose markers name about 1,000 of the largest versions gets 500 and stores nothing. One that has a whole frame for each marker can't name that many and still be within 100,000 readings.

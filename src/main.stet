@@ -23,6 +23,7 @@ import ./versions
 // Only an upload writes readings, so its claims cover every row that's stored.
 claim never uses access.readings_from except [uploads.store_batch]
 claim never uses uploads.store_batch except [uploads.upload]
+claim never uses uploads.upload except [uploads.receive]
 
 fn add_routes(edit router: http.Router<Text>) {
   accounts.add_routes(edit router)

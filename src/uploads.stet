@@ -2,9 +2,11 @@
 import error
 import json
 import sql
+import server/api_keys_sql
 import server/db { Tx }
 import server/http
 import server/repeats
+import server/slots
 import server/verbs { Verbs }
 import ./access { Readings, Sensor }
 import ./batch { Record }
@@ -16,8 +18,36 @@ import ./versions
 pub fn add_routes(edit router: http.Router<Text>) {
   // A sensor on a poor link may hang up before its reply, and its batch should still be stored.
   router.with(http.Options { caller_kinds: ["device"], slow: :finish }, group => {
-    group.change("POST /batches", upload, key: :ignored)
+    group.write("POST /batches", receive)
   })
+}
+
+// Each upload holds one of the database's connections, so one sensor mustn't have them all.
+const per_sensor = slots.Limit { name: "uploads", max_per_key: 4 }
+
+// This runs once the whole body has arrived.
+fn receive(caller: http.SignedIn<Text>, request: http.Request, body: http.Body) -> http.Response {
+  // What's uploaded is this request, in one transaction at most, and the reply is that upload's.
+  claim db.transaction.calls.size <= 1
+  claim before upload(by, _, _, sent) { identical(by, caller) and sent.bytes == body.bytes }
+  claim if succeeds {
+    any upload(_, _, _, _) returned reply { identical(reply, result) }
+  }
+
+  name = api_keys_sql.device_of(caller)
+  slots.try_run(
+    per_sensor,
+    name,
+    () => db.transaction(tx => upload(caller, edit tx, request, body)),
+  )
+    else fail error.with_retry_after(
+      error.new(
+        429,
+        "a sensor can have {per_sensor.max_per_key} uploads under way at most",
+        code: "too_many_uploads",
+      ),
+      1s,
+    )
 }
 
 fn upload(

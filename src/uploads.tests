@@ -250,6 +250,14 @@ test "a batch that was refused doesn't use up its idempotency key" {
 
 const one_frame: List<Record> = [:marker(1), frame(0, [0])]
 
+// A connection to a slow database takes long to open, so without this, an upload that got an open
+// one could end before those that started with it had begun.
+fn open_connections(sensor: TestClient) {
+  set_peer("sql", :slow(500ms))
+  _ = tasks.map_index(8, _ => sensor.get("/sensors"))
+  set_peer("sql", :ok)
+}
+
 // Starts `meanwhile` while four of this sensor's uploads wait for a slow database. Returns its
 // reply, and whether that came before any of theirs.
 fn beside_four_uploads(sensor: TestClient, meanwhile: concurrent fn() -> Reply) -> (Reply, Bool) {
@@ -272,6 +280,7 @@ fn beside_four_uploads(sensor: TestClient, meanwhile: concurrent fn() -> Reply) 
 test "a sensor's fifth upload at once is told to come back, and another sensor's is stored" {
   with_server(() => {
     (admin, north) = set_up()
+    open_connections(north)
     (refusal, is_first) = beside_four_uploads(north, () => send(under_key(north, "b5"), two_frames))
     expect refusal.status() == 429
     expect refusal.header("retry-after") == "1" and is_first
@@ -285,9 +294,9 @@ test "a sensor's fifth upload at once is told to come back, and another sensor's
   })
 }
 
-// Sends six uploads at once, which overlap since the database is slow.
 fn expect_room_for_just_four(sensor: TestClient) {
   before = stored().size
+  open_connections(sensor)
   set_peer("sql", :slow(500ms))
   statuses = tasks.map_index(6, _ => send(sensor, one_frame).status())
   set_peer("sql", :ok)
@@ -358,6 +367,9 @@ test "an upload whose body is still arriving doesn't count" {
 test "a key that was ended gets 401, even while the next key has four uploads under way" {
   with_server(() => {
     (admin, lost) = set_up()
+    open_connections(lost)
+
+    // This one is let in before the revocation, and its body ends during the next key's four.
     (began_in_time, _) = tasks.all(
       () => send(lost.with_slow_body(2.5s), two_frames),
       () => {
