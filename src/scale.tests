@@ -21,6 +21,41 @@ test "a scale that isn't positive, or would have to be rounded, is refused" {
     is none
 }
 
+// Writes digits / 10^places in each of the ways that a script might.
+fn spellings(digits: Str, places: Int) -> List<Text> {
+  padded = digits.pad_start(places + 1, '0')
+  (whole, fraction) = (padded[..padded.size - places], padded[padded.size - places..])
+  [
+    if places == 0 { copy whole } else { "{whole}.{fraction}" },
+    "000{whole}.{fraction}{"0".repeat(40)}",
+    "{digits}e-{places.zero_pad(2)}",
+    "{digits}000E-{places + 3}",
+    "{digits[..1]}.{digits[1..]}0e{digits.size - 1 - places}",
+  ]
+}
+
+type Digit = Int where 0 <= it <= 9
+type NonZero = Int where 1 <= it <= 9
+
+test "a scale of up to 18 digits and 36 places is taken as it is, and a longer one is refused" (
+  first: NonZero,
+  middle: [Digit; 22],
+  last: NonZero,
+) {
+  for size in 1..=22 {
+    digits = "{first}{middle.map(digit => "{digit}").join("")}".first_bytes(size - 1) + "{last}"
+    for places in 0..=40 {
+      // Of those with 19 digits, the ones that fit an Int have always been accepted.
+      fits = places <= 36 and (size <= 18 or (size == 19 and digits <= "9223372036854775807"))
+      written = spellings(digits, places)
+      for text in written {
+        expect Scale.read(text).map(scale => "{scale}")
+          == if fits { some(written[0]) } else { none }
+      }
+    }
+  }
+}
+
 test "a saved scale reads back as the same number" (scale: Scale) {
   read_back = Scale.read("{scale}") else panic("a scale can be read")
   expect decimal.Unbounded.read("{read_back}") == decimal.Unbounded.read("{scale}")

@@ -1,20 +1,33 @@
 #!/usr/bin/env python3
 """Sensors pack random numbers by random schemas and upload them at once. Each sensor's download has
 to hold just the numbers that it packed. The packing shares nothing with the program's decoder."""
-import random
+import operator, random
 from concurrent.futures import ThreadPoolExecutor
 from datetime import datetime, timezone
-from fractions import Fraction
+from decimal import Context, Decimal, Inexact
+from urllib.parse import quote
 
 from service import add_sensor, download, frame, marker, register, running, upload
 
-SCALES = ["1", "0.1", "0.0625", "250", "0.000000000000000001", "123456789.123456789"]
+SCALES = ["1", "0.1", "0.0625", "250", "0.000000000000000001", "123456789.123456789", "9223372036854775807"]
+EXACT = Context(prec=100, traps=[Inexact])
 UNREGISTERED = 999
+
+
+def random_scale(rng):
+    """Scripts compute scales as floats, such as a range over a converter's steps."""
+    computed = rng.choice([1, 3.3, 5, 180, 360]) / (2 ** rng.randint(8, 48) - rng.randint(0, 1))
+    return rng.choice([rng.choice(SCALES), repr(computed), f"{rng.randrange(1, 10**18)}e-{rng.randint(0, 36)}"])
+
+
+def value_of(number, scale):
+    """It has as many places as the scale, apart from any zeros at the end of that."""
+    return format(EXACT.multiply(number, EXACT.normalize(Decimal(scale))), "f")
 
 
 def random_fields(rng):
     return [
-        {"name": f"f{n}", "width": rng.randint(1, 64), "signed": rng.random() < 0.5, "scale": rng.choice(SCALES)}
+        {"name": f"f{n}", "width": rng.randint(1, 64), "signed": rng.random() < 0.5, "scale": random_scale(rng)}
         for n in range(rng.randint(1, 9))
     ]
 
@@ -51,10 +64,20 @@ def run_sensor(name, key, schemas):
             else:
                 time = datetime.fromtimestamp(seconds, timezone.utc).strftime("%Y-%m-%dT%H:%M:%S.000Z")
                 for field, n in zip(fields, numbers):
-                    rows.append([name, field["name"], time, n * Fraction(field["scale"]), n, version])
+                    rows.append([name, field["name"], time, value_of(n, field["scale"]), str(n), str(version)])
             batch += frame(seconds, payload)
         assert upload(key, batch)["rejected"] == rejected
     return sorted(rows, key=lambda row: row[2])
+
+
+def check_filters(admin, name, rows, rng):
+    """The bounds are stored values, and numbers that only differ from those in the 37th place."""
+    for row in rng.sample(rows, 4):
+        for nudge in ["-1e-37", "0", "1e-37"]:
+            bound = EXACT.add(Decimal(row[3]), Decimal(nudge))
+            for sign, holds in [("<", operator.lt), ("=", operator.eq), (">", operator.gt)]:
+                found = download(admin, f"sensor={name}&filter=" + quote(f"value {sign} {bound:f}"))
+                assert found == [other for other in rows if holds(Decimal(other[3]), bound)], (name, sign, bound)
 
 
 with running() as (_, admin):
@@ -68,5 +91,5 @@ with running() as (_, admin):
         expected = list(pool.map(lambda name: run_sensor(name, keys[name], schemas), keys))
 
     for name, rows in zip(keys, expected):
-        found = download(admin, f"sensor={name}")
-        assert [[*row[:3], Fraction(row[3]), int(row[4]), int(row[5])] for row in found] == rows, name
+        assert download(admin, f"sensor={name}") == rows, name
+        check_filters(admin, name, rows, rng)
