@@ -1,10 +1,10 @@
 # Notes
 
 ## Open questions
-- **Are 18 decimal places enough for a scale?** 2^-19 needs more, and so does 180/2^31, which is usual for a GPS position. Such a scale is refused, so the engineer has to round it. `raw` is still exact.
+None.
 
 ## What must always hold
-1. A reading is exactly what the sensor sent: the number whose w-bit form is the field's bits, at any offset, times the field's scale with no rounding.
+1. A reading is exactly what the sensor sent: the number whose w-bit form is the field's bits, at any offset, times the field's scale with no rounding, for every scale that's accepted.
 2. A signed field keeps its sign, and an unsigned field is never negative.
 3. Each frame is decoded with the version in effect at its place in the batch, never a later one, and a version never changes once it's registered.
 4. A frame whose fields would run past its end leaves no readings at all, and doesn't cost the other frames theirs.
@@ -21,6 +21,7 @@
 - Rejected frames aren't kept. The reply lists them, so a sensor that used a version before it was registered has to send those frames again.
 - There's no quota on what a sensor stores, since a backlog has to get through. The remedy for a stolen key is to revoke it.
 - A version is 0 to 65,535, and has 1 to 500 fields, whose names differ and have 1 to 64 characters.
+- A scale with 19 digits is accepted if they're at most 9223372036854775807. One with more, with over 36 places or with an exponent of over three digits gets 400. A filter compares all of a value's places.
 - A sensor's name has 1 to 64 ASCII letters, digits, hyphens or underscores. A sensor is never renamed or removed.
 - A sensor has one key at a time. A new key ends the old one.
 - A sensor's idempotency keys outlast a revocation. A different batch under one that was used in the last day gets 409 and stores nothing, even from a replacement device. A retry gets the first reply, so rejected frames are sent again under a new one.

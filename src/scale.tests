@@ -17,7 +17,7 @@ test "the largest readings lose no digits" {
 }
 
 test "a scale that isn't positive, or would have to be rounded, is refused" {
-  expect Scale.read(each("0", "-1", "-0.5", "1e-19", "1e19", "1.0000000000000000001", "", "NaN"))
+  expect Scale.read(each("0", "-1", "-0.5", "1e-37", "1e19", "1.0000000000000000001", "", "NaN"))
     is none
 }
 
@@ -62,5 +62,10 @@ test "a saved scale reads back as the same number" (scale: Scale) {
 }
 
 test "a value is printed as std prints it" (scale: Scale, raw: Raw) {
-  expect scale.apply(raw) == decimal.text(raw * i128(scale.units), scale.places)
+  (value, units) = (scale.apply(raw), raw * i128(scale.units))
+  if decimal.Places.of(scale.places) is some(places) { expect value == decimal.text(units, places) }
+
+  // std can read the finer ones, though it doesn't print them with all of their places.
+  expect decimal.Unbounded.read(value) == decimal.Unbounded.read("{units}e-{scale.places}")
+  expect (value.cut('.').1 else "").size == scale.places
 }

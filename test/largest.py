@@ -7,10 +7,11 @@ from urllib.parse import quote
 from service import add_sensor, call, download, frame, marker, register, running, upload
 
 MAX_BODY, MAX_READINGS = 65_536, 100_000
+LONGEST_SCALE = "0.000000000000000000123456789012345678"
 
 
 def one_bit_fields(count, name_start):
-    return [{"name": f"{name_start}{n:03}", "width": 1, "signed": True, "scale": "0.5"} for n in range(count)]
+    return [{"name": f"{name_start}{n:03}", "width": 1, "signed": True, "scale": LONGEST_SCALE} for n in range(count)]
 
 
 def filled_with(version, record):
@@ -23,7 +24,7 @@ def check_largest_json(admin):
     spellings = [{"ensure_ascii": False, "separators": (",", ":")}, {"ensure_ascii": True, "indent": 8}]
     for version, (character, spelling) in enumerate(itertools.product(characters, spellings), 65_000):
         fields = [
-            {"name": f"{n:03}".rjust(64, character), "width": 64, "signed": False, "scale": "0.123456789012345678"}
+            {"name": f"{n:03}".rjust(64, character), "width": 64, "signed": False, "scale": LONGEST_SCALE}
             for n in range(500)
         ]
         schema = {"version": version, "fields": fields}
@@ -58,7 +59,7 @@ def check_largest_batches(admin):
     assert upload(key, marker(1) + frame(1, bytes(MAX_BODY - 10)))["readings"] == 500
     assert upload(key, marker(2) + longest_names * 500)["readings"] == MAX_READINGS
     rows = download(admin, f"sensor={name}&from=1970-01-01T00:00:02Z")
-    assert len(rows) == MAX_READINGS and {row[3] for row in rows} == {"-0.5"}
+    assert len(rows) == MAX_READINGS and {row[3] for row in rows} == {f"-{LONGEST_SCALE}"}
 
     widest_filter = " or ".join(f"value = {n}" for n in range(499))
     assert len(download(admin, f"filter={quote(widest_filter)}")) == 500
