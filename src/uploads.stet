@@ -35,19 +35,22 @@ fn receive(caller: http.SignedIn<Text>, request: http.Request, body: http.Body) 
   }
 
   name = api_keys_sql.device_of(caller)
-  slots.try_run(
-    per_sensor,
-    name,
-    () => db.transaction(tx => upload(caller, edit tx, request, body)),
+  response = slots.try_run(per_sensor, name, () => db.transaction(tx => {
+    // A transaction may be run again, but each try uploads once.
+    claim upload.calls.size <= 1
+
+    upload(caller, edit tx, request, body)
+  }))
+
+  response else fail error.with_retry_after(too_many_uploads(), 1s)
+}
+
+fn too_many_uploads() -> error.Error {
+  error.new(
+    429,
+    "a sensor can have {per_sensor.max_per_key} uploads under way at most",
+    code: "too_many_uploads",
   )
-    else fail error.with_retry_after(
-      error.new(
-        429,
-        "a sensor can have {per_sensor.max_per_key} uploads under way at most",
-        code: "too_many_uploads",
-      ),
-      1s,
-    )
 }
 
 fn upload(
