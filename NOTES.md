@@ -1,7 +1,7 @@
 # Notes
 
 ## Open questions
-None.
+- **Is 503 good enough for a slow upload whose key is revoked meanwhile?** If a body takes over 3 s, the server library checks the key again before any handler runs, and answers 503 with `Retry-After` in place of 401. Nothing is stored, and the retry gets 401.
 
 ## What must always hold
 1. A reading is exactly what the sensor sent: the number whose w-bit form is the field's bits, at any offset, times the field's scale with no rounding, for every scale that's accepted.
@@ -25,7 +25,7 @@ None.
 - A sensor's name has 1 to 64 ASCII letters, digits, hyphens or underscores. A sensor is never renamed or removed.
 - A sensor has one key at a time. A new key ends the old one.
 - A sensor's idempotency keys outlast a revocation. A different batch under one that was used in the last day gets 409 and stores nothing, even from a replacement device. A retry gets the first reply, so rejected frames are sent again under a new one.
-- Revoking a key keeps the sensor's readings. It waits for uploads that are under way, but not for a body that's still arriving. That upload stores nothing and gets 401, or 503 if its body took more than a few seconds, and then 401 on a retry.
+- Revoking a key keeps the sensor's readings. It waits for uploads that are under way, but not for a body that's still arriving. That upload stores nothing.
 - A revocation that repeats one of the same engineer's idempotency keys of the last day ends no key. It gets 204 if the sensor has none, and 409 if it has a newer one, which only a new idempotency key ends.
 - An upload counts toward its sensor's four from when its whole body has arrived until it ends, however it ends. A retry counts too, and can get 429 though its batch is stored. The 429's `Retry-After` is 1 second. A revoked key gets 401 instead.
 - A frame's time is the sensor's word, and isn't compared with the server's clock.
