@@ -1,0 +1,29 @@
+#!/usr/bin/env python3
+"""Sends the requests that take the most computing. Each may need more than a request's default
+250 ms, and should still get its own answer."""
+import json
+
+from service import add_sensor, call, frame, marker, register, running, upload
+
+FIELDS = [
+    {"name": "\N{THERMOMETER}" * 61 + f"{n:03}", "width": 1, "signed": True, "scale": "0.000000000000000000123456789012345678"}
+    for n in range(500)
+]
+VERSIONS, FRAME = range(200), frame(1, b"\xff" * 63)
+
+MOST_READINGS = marker(0) + FRAME * 936
+MOST_VERSIONS = b"".join(marker(version) + FRAME for version in VERSIONS)
+
+
+def check_one_at_a_time(admin):
+    key = add_sensor(admin, "north")
+    call("POST", "/batches", key, MOST_READINGS, 413)
+    assert upload(key, MOST_VERSIONS) == {"frames": 200, "readings": 100_000, "rejected": []}
+    page = json.loads(call("GET", "/schemas", admin))
+    assert page["items"] == [{"version": version, "fields": FIELDS} for version in VERSIONS[:100]]
+
+
+with running() as (_, admin):
+    for version in VERSIONS:
+        register(admin, version, FIELDS)
+    check_one_at_a_time(admin)
