@@ -1,7 +1,8 @@
 #!/usr/bin/env python3
 """Sends the requests that take the most computing. Each may need more than a request's default
-250 ms, and should still get its own answer."""
+250 ms, and should still get its own answer, alone or beside others."""
 import json
+from concurrent.futures import ThreadPoolExecutor
 
 from service import add_sensor, call, frame, marker, register, running, upload
 
@@ -23,7 +24,16 @@ def check_one_at_a_time(admin):
     assert page["items"] == [{"version": version, "fields": FIELDS} for version in VERSIONS[:100]]
 
 
+def check_all_at_once(admin):
+    """The server has four cores at most, so one of them gets three of these nine uploads."""
+    keys = [add_sensor(admin, f"s{n}") for n in range(3)] * 3
+    for batch in [MOST_READINGS, MOST_VERSIONS + FRAME]:
+        with ThreadPoolExecutor(len(keys)) as pool:
+            list(pool.map(lambda key: call("POST", "/batches", key, batch, 413), keys))
+
+
 with running() as (_, admin):
     for version in VERSIONS:
         register(admin, version, FIELDS)
     check_one_at_a_time(admin)
+    check_all_at_once(admin)
