@@ -17,7 +17,8 @@ import ./versions
 
 pub fn add_routes(edit router: http.Router<Text>) {
   // A sensor on a poor link may hang up before its reply, and its batch should still be stored.
-  router.with(http.Options { caller_kinds: ["device"], slow: :finish }, group => {
+  // Decoding can't yield, since it's in a transaction, so `cpu` has room for a slow machine.
+  router.with(http.Options { caller_kinds: ["device"], slow: :finish, cpu: 3s }, group => {
     group.write("POST /batches", receive)
   })
 }

@@ -17,7 +17,8 @@ pub fn add_routes(edit router: http.Router<Text>) {
     group.change("POST /schemas", register)
   })
 
-  router.read("GET /schemas", list)
+  // The library parses a page of up to 50,000 fields without a pause.
+  router.with(http.Options { cpu: 3s }, group => group.read("GET /schemas", list))
   router.read("GET /schemas/:version", show)
 }
 
