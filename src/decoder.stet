@@ -49,6 +49,33 @@ fn decode_frame(frame: Frame, in_effect: Version?, schemas: Schemas) -> Outcome 
   :decoded(DecodedFrame { version, unix_seconds: frame.unix_seconds, readings })
 }
 
+// Returns how many readings `decode` would give, in a small part of its time.
+pub fn count_readings(records: [Record], schemas: Schemas) -> i128 {
+  claim is_count_for(result, records, schemas)
+
+  var count: i128 = 0, version: Version? = none
+  for at, record in records {
+    invariant version == last_marker(records[..at]) and is_count_for(count, records[..at], schemas)
+
+    match record {
+      :marker(next) => version = next
+      :frame(frame) => count += count_in_frame(frame, version, schemas)
+    }
+  }
+
+  count
+}
+
+fn count_in_frame(frame: Frame, in_effect: Version?, schemas: Schemas) -> Size {
+  claim every outcome: Outcome {
+    if is_outcome_of(outcome, frame, in_effect, schemas) { result == reading_count([outcome]) }
+  }
+
+  version = in_effect else return 0
+  fields = schemas.get(version) else return 0
+  if schema.has_room_for(fields, frame.payload) { fields.size } else { 0 }
+}
+
 // ## What a batch means
 
 // Each frame is judged by the records before it alone, so no later marker can reach it.
@@ -91,6 +118,12 @@ spec fn is_outcome_of(
 
 pub spec fn reading_count(outcomes: [Outcome]) -> Int {
   outcomes.sum(outcome => if outcome is :decoded(frame) { frame.readings.size } else { 0 })
+}
+
+spec fn is_count_for(count: Int, records: [Record], schemas: Schemas) -> Bool {
+  every outcomes: List<Outcome> {
+    if are_outcomes_of(outcomes, records, schemas) { count == reading_count(outcomes) }
+  }
 }
 
 // Whatever follows in a batch, it can't change how the frames before it are decoded.

@@ -40,3 +40,9 @@ test "a short frame doesn't read on into the next" {
 }
 
 test "an empty batch has no outcomes" { expect summary([]) == [] }
+
+test "only whole frames count toward a batch's readings" {
+  (whole, short) = (frame(0, [0x20, 0x01]), frame(0, [0x10]))
+  records: List<Record> = [whole, :marker(2), whole, short, :marker(1), short, :marker(3), whole]
+  expect count_readings(records, schemas()) == 3
+}

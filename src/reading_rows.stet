@@ -30,23 +30,14 @@ pub data NewReading is Row {
   value: Numeral,
 }
 
-// A body of one-bit fields could hold five times as many, which take too long to store while a
-// revocation waits.
-pub const max_per_batch = 100_000
-
-// Returns none if there are too many readings.
-pub fn of(sensor: Str, outcomes: [Outcome]) -> List<NewReading>? {
-  claim (result is not none) == (reading_count(outcomes) <= 100_000)
-  claim if result is some(rows) {
-    are_rows_of(rows, sensor, outcomes) and rows.size == reading_count(outcomes)
-  }
+pub fn of(sensor: Str, outcomes: [Outcome]) -> List<NewReading> {
+  claim are_rows_of(result, sensor, outcomes) and result.size == reading_count(outcomes)
 
   var rows = List<NewReading>()
   for at, outcome in outcomes {
-    invariant rows.size == reading_count(outcomes[..at]) and rows.size <= max_per_batch
+    invariant rows.size == reading_count(outcomes[..at])
 
     :decoded(frame) = outcome else continue
-    if rows.size + frame.readings.size > max_per_batch { return none }
     rows.append(of_frame(sensor, frame))
   }
 

@@ -32,6 +32,20 @@ pub fn unpack(fields: [Field], payload: [u8]) -> List<Raw>? {
   values
 }
 
+pub fn has_room_for(fields: [Field], payload: [u8]) -> Bool {
+  claim result == fits(fields, payload)
+
+  var bits_left = 8 * payload.size
+  for at, field in fields {
+    invariant bits_left == 8 * payload.size - total_width(fields[..at]) and bits_left >= 0
+
+    if field.width > bits_left { return false }
+    bits_left -= field.width
+  }
+
+  true
+}
+
 spec fn total_width(fields: [Field]) -> Int { fields.sum(field => field.width) }
 
 pub spec fn fits(fields: [Field], payload: [u8]) -> Bool { total_width(fields) <= 8 * payload.size }

@@ -105,6 +105,13 @@ fn store_batch(edit tx: Tx, sensor: Sensor, bytes: [u8]) -> Receipt {
   // Nothing else is sent to the database.
   claim never uses db.Db except [Tx.insert_all, versions.named_in]
 
+  // What's counted, and then decoded, is this body, with the schemas that it names.
+  claim before decoder.count_readings(records, schemas) {
+    batch.encoding(records) == bytes and any versions.named_in(_, asked) returned found {
+      asked == records and identical(found, schemas)
+    }
+  }
+
   claim before decoder.decode(records, schemas) {
     batch.encoding(records) == bytes and any versions.named_in(_, asked) returned found {
       asked == records and identical(found, schemas)
@@ -124,12 +131,24 @@ fn store_batch(edit tx: Tx, sensor: Sensor, bytes: [u8]) -> Receipt {
     batch.parse(bytes) failed _
       or versions.named_in failed _
       or Tx.insert_all failed _
-      or any decoder.decode(_, _) returned outcomes { decoder.reading_count(outcomes) > 100_000 }
+      or any decoder.count_readings(_, _) returned count { count > 100_000 }
   }
 
+  claim if succeeds { result.readings <= 100_000 }
+
   records = parse(bytes)
-  outcomes = decoder.decode(records, versions.named_in(edit tx, records))
+  schemas = versions.named_in(edit tx, records)
+  if decoder.count_readings(records, schemas) > max_readings { fail too_many_readings() }
+  outcomes = decoder.decode(records, schemas)
   Receipt.of(outcomes, stored: store(edit tx, sensor, outcomes))
+}
+
+// A body of one-bit fields could hold five times as many, which take too long to store while a
+// revocation waits.
+const max_readings = 100_000
+
+fn too_many_readings() -> error.Error {
+  error.new(413, "a batch can have {max_readings} readings at most", code: "too_many_readings")
 }
 
 fn parse(bytes: [u8]) -> List<Record> {
@@ -145,12 +164,7 @@ fn parse(bytes: [u8]) -> List<Record> {
 
 // Returns how many readings it stored.
 fn store(edit tx: Tx, sensor: Sensor, outcomes: [Outcome]) -> Int {
-  rows = reading_rows.of(sensor.name, outcomes) else fail error.new(
-    413,
-    "a batch can have {reading_rows.max_per_batch} readings at most",
-    code: "too_many_readings",
-  )
-
+  rows = reading_rows.of(sensor.name, outcomes)
   added = tx.insert_all(access.readings_from(sensor), rows)
   if added != rows.size { panic("the database adds every row") }
   added
