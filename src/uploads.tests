@@ -383,3 +383,19 @@ test "a key that was ended gets 401, even while the next key has four uploads un
     expect stored().size == 4
   })
 }
+
+test "a batch that names many versions has each frame decoded with its own" {
+  count = each([20, 21, 45])
+  with_server(() => {
+    (admin, north) = set_up()
+    var records = List<Record>()
+    for n in 0..count {
+      version = 200 - 2 * n
+      expect try_registering(admin, version, [unsigned("f{version}", 8)]).status() == 201
+      records.extend([:marker(version), frame(0, [7]), :marker(version + 1), frame(0, [7])])
+    }
+
+    expect send(north, records).int_at("rejected.size") == count
+    expect stored() == List.filled_by(count, n => "north 0 {200 - 2 * n} f{200 - 2 * n} 7 7")
+  })
+}

@@ -58,9 +58,18 @@ fn show(_: SignedIn<Text>, version: Version) -> Registration {
   error.found(db.one<Stored>("select * from {access.versions()} where version = {version}")).shown()
 }
 
+// The core's other requests wait while a query's versions are parsed.
+const versions_per_query = 20
+
 // Returns the schemas that a batch's markers name, apart from any that aren't registered.
 pub fn named_in(edit tx: Tx, records: [Record]) -> Schemas {
   named = batch.versions_named(records)
-  found = tx.all<Stored>("select * from {access.versions()} where version = any({named})")
-  Map.of(found, stored => (stored.version, stored.fields.value))
+  rows = access.versions().where("version = any({named})")
+  var schemas = Schemas(), wanted = db.PageRequest { limit: versions_per_query }
+  loop {
+    page = tx.page<Stored>(rows, "version", wanted)
+    for stored in page.items { schemas[stored.version] = stored.fields.value }
+    if page.next is none { return schemas }
+    wanted.after = page.next
+  }
 }
