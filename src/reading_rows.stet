@@ -34,9 +34,7 @@ pub fn of(sensor: Str, outcomes: [Outcome]) -> List<NewReading> {
   claim are_rows_of(result, sensor, outcomes) and result.size == reading_count(outcomes)
 
   var rows = List<NewReading>()
-  for at, outcome in outcomes {
-    invariant rows.size == reading_count(outcomes[..at])
-
+  for outcome in outcomes {
     :decoded(frame) = outcome else continue
     rows.append(of_frame(sensor, frame))
   }

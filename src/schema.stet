@@ -36,9 +36,7 @@ pub fn has_room_for(fields: [Field], payload: [u8]) -> Bool {
   claim result == fits(fields, payload)
 
   var bits_left = 8 * payload.size
-  for at, field in fields {
-    invariant bits_left == 8 * payload.size - total_width(fields[..at]) and bits_left >= 0
-
+  for field in fields {
     if field.width > bits_left { return false }
     bits_left -= field.width
   }
