@@ -1,31 +1,39 @@
 # Notes
 
 ## Open questions
-- **Is 503 good enough for a slow upload whose key is revoked meanwhile?** If a body takes over 3 s, the server library checks the key again before any handler runs, and answers 503 with `Retry-After` in place of 401. Nothing is stored, and the retry gets 401.
+None.
 
 ## What must always hold
 1. A reading is exactly what the sensor sent: the number whose w-bit form is the field's bits, at any offset, times the field's scale with no rounding, for every scale that's accepted.
 2. A signed field keeps its sign, and an unsigned field is never negative.
 3. Each frame is decoded with the version in effect at its place in the batch, never a later one, and a version never changes once it's registered.
 4. A frame whose fields would run past its end leaves no readings at all, and doesn't cost the other frames theirs.
-5. A sensor's key only uploads that sensor's readings, and once it's revoked it stores nothing more.
-6. A batch is stored whole or not at all, and a retry with the same idempotency key isn't stored twice.
+5. A sensor's key only uploads that sensor's frames, and once it's revoked it stores nothing more. Frames that it sent while it worked stay held, and are still decoded.
+6. A batch is stored whole or not at all, with its held frames, and a retry with the same idempotency key isn't stored twice.
 7. A search or a download has every reading that matches, once, and no others.
 8. A reading is never changed or deleted.
 9. A revocation that's answered with 204 has left the sensor without a working key.
 10. A search never ignores a condition that it was given.
+11. A held frame is never lost or decoded twice. It's decoded once, or it stays listed until an engineer discards it, and then it's never decoded.
+12. No frame waits forever for a registered version, even if its upload and the registration overlapped.
+13. A held frame gives exactly the readings that it would have given at upload. They appear together, at the moment when it stops being held.
 
 ## Other rules
 - The wire format is the one in README.md.
 - Spare bits and bytes after a frame's last field are ignored, so a sensor that names a version with too few fields goes unnoticed.
-- Rejected frames aren't kept. The reply lists them, so a sensor that used a version before it was registered has to send those frames again.
-- There's no quota on what a sensor stores, since a backlog has to get through. The remedy for a stolen key is to revoke it.
+- A frame whose version isn't registered is held, and isn't listed as rejected. Frames that are rejected, as `no_marker` or `too_short`, aren't kept.
+- Held frames don't count toward a batch's 100,000 readings, then or later, and don't expire. Decoding them doesn't count toward a sensor's four uploads.
+- Decoding begins within a few seconds of a registration, whose reply doesn't wait for it. Versions take turns, so one's backlog doesn't hold up another's. A held frame that proves too short stays held, marked as that.
+- Readings of one sensor, version and time are in the order in which their frames were uploaded. So a held frame's come before those of a later upload, even if that was decoded first.
+- A discard takes all of a pair's frames or none, and frames that arrive later are held as usual. If their version is registered, some may be decoded before the discard reaches them. A repeat of one of the same engineer's idempotency keys of the last day gets 204 and discards nothing more.
+- There's no quota on what a sensor stores or has held, since a backlog has to get through. The remedy for a stolen key is to revoke it, and to discard its held frames.
 - A version is 0 to 65,535, and has 1 to 500 fields, whose names differ and have 1 to 64 characters.
 - A scale with 19 digits is accepted if they're at most 9223372036854775807. One with more, with over 36 places or with an exponent of over three digits gets 400. A filter compares all of a value's places.
 - A sensor's name has 1 to 64 ASCII letters, digits, hyphens or underscores. A sensor is never renamed or removed.
 - A sensor has one key at a time. A new key ends the old one.
-- A sensor's idempotency keys outlast a revocation. A different batch under one that was used in the last day gets 409 and stores nothing, even from a replacement device. A retry gets the first reply, so rejected frames are sent again under a new one.
+- A sensor's idempotency keys outlast a revocation. A different batch under one that was used in the last day gets 409 and stores nothing, even from a replacement device. A retry gets the first reply, whatever has become of its held frames, so rejected frames are sent again under a new one. A reply from before frames were held is repeated as it was: it has no `held`, and may list frames as `unknown_version`.
 - Revoking a key keeps the sensor's readings. It waits for uploads that are under way, but not for a body that's still arriving. That upload stores nothing.
+- If a body takes over 3 s and its key is revoked meanwhile, the upload gets 503 with `Retry-After` in place of 401. Nothing is stored, and the retry gets 401.
 - A revocation that repeats one of the same engineer's idempotency keys of the last day ends no key. It gets 204 if the sensor has none, and 409 if it has a newer one, which only a new idempotency key ends.
 - An upload counts toward its sensor's four from when its whole body has arrived until it ends, however it ends. A retry counts too, and can get 429 though its batch is stored. The 429's `Retry-After` is 1 second. A revoked key gets 401 instead.
 - A frame's time is the sensor's word, and isn't compared with the server's clock.
