@@ -84,6 +84,17 @@ pub fn readings_from(sensor: Sensor) -> sql.Writable<Readings, sql.Everyone> {
   Readings.rows().restrict_to("sensor = {sensor.name}")
 }
 
+pub type HeldFrames {}
+
+HeldFrames is tables.Shared {
+  name = "held_frame"
+  fixed = ["id", "sensor", "version", "unix_seconds", "payload"]
+}
+
+pub fn held_from(sensor: Sensor) -> sql.Writable<HeldFrames, sql.Everyone> {
+  HeldFrames.rows().restrict_to("sensor = {sensor.name}")
+}
+
 pub type Searches {}
 
 Searches is tables.OfMember {

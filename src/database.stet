@@ -63,5 +63,28 @@ pub Migrations is db.Schema {
     db_rules.on_delete("version_is_kept", "schema_version", "false"),
     db_rules.on_update("sensor_keeps_its_name", "sensor", "new.name = old.name"),
     db_rules.on_delete("sensor_is_kept", "sensor", "false"),
+
+    // Readings with the same time are sorted by id. So a held frame takes its id from the readings'
+    // counter, and the step after it leaves room for the readings that it will give.
+    db.step(
+      "space_reading_ids",
+      "alter table reading alter column id set generated by default set increment by 1000",
+    ),
+    db.step(
+      "create_held_frame",
+      """
+        create table held_frame (
+          id bigint primary key default nextval('reading_id_seq'),
+          sensor text collate "C" not null references sensor,
+          version integer not null,
+          unix_seconds bigint not null,
+          payload bytea not null,
+          too_short boolean not null default false);
+        create index held_frame_by_sensor on held_frame (sensor, version, unix_seconds, id)
+          include (too_short);
+        create index held_frame_waiting on held_frame (version, unix_seconds, id)
+          where not too_short
+        """,
+    ),
   ]
 }

@@ -2,8 +2,9 @@ import keys
 import sql
 import server/scenarios
 import server/test_db
-import ./fixtures { unsigned }
-import ./scenes { session_of, try_registering, upload_sample, with_server }
+import ./fixtures { mixed_batch, unsigned }
+import ./main
+import ./scenes { send, session_of, try_registering, upload_sample, with_new_key, with_server }
 
 with scenarios, Keys, keys.KeyChecks = scenes.test_keys()
 
@@ -44,5 +45,46 @@ test "the database refuses to rewrite or delete a reading, a version or a sensor
     expect refusal_of("delete from sensor where name = 'spare'").contains("sensor_is_kept")
     expect refusal_of("truncate reading") != "accepted"
     expect all_rows() == before
+  })
+}
+
+// What the last build without held frames saved when north sent `mixed_batch` under the idempotency
+// key "old". The library encrypts the receipt.
+const old_rows: Sql = """
+  insert into schema_version values (1, '[
+    \{"name": "mode", "width": 3, "signed": false, "scale": "1"},
+    \{"name": "heat", "width": 11, "signed": true, "scale": "0.25"}]');
+  insert into sensor (name) values ('north');
+  insert into reading (sensor, field, time, version, raw, value) values
+    ('north', 'mode', '2027-01-15T08:00:00Z', 1, 5, 5),
+    ('north', 'heat', '2027-01-15T08:00:00Z', 1, -5, -1.25);
+  insert into acted_once (who, key, sum, status, rank, response) values (
+    'sensor north',
+    chr(10) || chr(10) || 'a5f70c6948db27ae860137925b9ab5b190aac230d5ab64edee31d6426644d0c2',
+    decode('5b103033efc64b9681eb4af954998e19458cac281b24b44e5d7112f071f78d37', 'hex'),
+    200,
+    0,
+    decode('
+        6b657074319fca39917059e355c64bcafaaaf131a6342f152b7b7afe2e6f9104ddfe739fe0cbe6ecd4
+        c17e55165560c74878ee7ade1198b2f359953ebb306229058cc92f6e798f8594463e23b90ac1930619
+        8ee7cade07de7e4c765d0ce8b8e3ac941cb79f4b3b42af4610bab9b654e8b9ed7ba803bb24c6440eab
+        7cf30e4dc9a8af7b3e09307cf23425497cc46838e89b4b273957ac2111802b99176ed8f4c7fac009ac
+        59011ab22bb605cc232ef35c57b9d55eebec565fffbe3738c0ccec8306431dcf9dd7132f4302', 'hex'))
+  """
+
+test "a retry gets its first reply, even one from before frames were held" {
+  settings = ["ADMIN_NAME=admin", "ADMIN_PASSWORD={scenes.password_of("admin")}"]
+  test_db.run(main.main, Migrations.steps[..16], settings: settings, inserts: [old_rows], () => {
+    admin = session_of("admin")
+    north = with_new_key(admin, "north")
+    expect send(north.with_header("idempotency-key", "old"), mixed_batch()).body
+      == `{"frames":4,"readings":2,"rejected":[{"frame":1,"reason":"unknown_version"},`
+        + `{"frame":2,"reason":"unknown_version"},{"frame":3,"reason":"unknown_version"}]}`
+    expect test_db.rows("select id from held_frame") == []
+    expect scenes.values_found(admin, "") == ["5", "-1.25"]
+
+    // New readings still come after the old ones.
+    expect send(north, [:marker(1), fixtures.frame(fixtures.t0, [0x21, 0x90])]).status() == 200
+    expect scenes.values_found(admin, "") == ["5", "-1.25", "1", "25.00"]
   })
 }

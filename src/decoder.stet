@@ -12,12 +12,15 @@ pub type Schemas = Map<Version, List<Field>>
 // `value` is `raw` times the field's scale, in decimal.
 pub data Reading { field: Str, raw: Raw, value: Text }
 pub data DecodedFrame { version: Version, unix_seconds: u32, readings: List<Reading> }
+pub data HeldFrame { version: Version, frame: Frame }
 
+// No frame gets `unknown_version` any more, but a retry may get an old receipt that has it.
 pub type Rejection = no_marker | unknown_version | too_short
 pub Rejection is Json
 
-// A rejected frame has no readings, so nothing can store a part of one.
-pub type Outcome = decoded(DecodedFrame) | rejected(Rejection)
+// Only a decoded frame has readings, so nothing can store a part of one. A frame is held if its
+// version isn't registered.
+pub type Outcome = decoded(DecodedFrame) | held(HeldFrame) | rejected(Rejection)
 
 // Returns an outcome for each frame, in order.
 pub fn decode(records: [Record], schemas: Schemas) -> List<Outcome> {
@@ -40,7 +43,7 @@ fn decode_frame(frame: Frame, in_effect: Version?, schemas: Schemas) -> Outcome 
   claim is_outcome_of(result, frame, in_effect, schemas)
 
   version = in_effect else return :rejected(:no_marker)
-  fields = schemas.get(version) else return :rejected(:unknown_version)
+  fields = schemas.get(version) else return :held(HeldFrame { version, frame })
   raws = schema.unpack(fields, frame.payload) else return :rejected(:too_short)
   readings = List.filled_by(fields.size, at => {
     Reading { field: fields[at].name, raw: raws[at], value: fields[at].scale.apply(raws[at]) }
@@ -102,7 +105,9 @@ spec fn is_outcome_of(
   schemas: Schemas,
 ) -> Bool {
   version = in_effect else return outcome is :rejected(:no_marker)
-  fields = schemas.get(version) else return outcome is :rejected(:unknown_version)
+  fields = schemas.get(version)
+    else return outcome is :held(held) and held.version == version and held.frame == frame
+
   if not schema.fits(fields, frame.payload) { return outcome is :rejected(:too_short) }
   :decoded(decoded) = outcome else return false
   decoded.version == version
@@ -118,6 +123,10 @@ spec fn is_outcome_of(
 
 pub spec fn reading_count(outcomes: [Outcome]) -> Int {
   outcomes.sum(outcome => if outcome is :decoded(frame) { frame.readings.size } else { 0 })
+}
+
+pub spec fn held_count(outcomes: [Outcome]) -> Int {
+  outcomes.count(outcome => outcome is :held(_))
 }
 
 spec fn is_count_for(count: Int, records: [Record], schemas: Schemas) -> Bool {

@@ -11,6 +11,7 @@ fn schemas() -> Schemas {
 fn summary(records: [Record]) -> List<Text> {
   decode(records, schemas()).map(outcome => match outcome {
     :decoded(decoded) => decoded.readings.map(each => "{each.field}={each.value}").join(" ")
+    :held(held) => "held for {held.version}"
     :rejected(reason) => copy reason.name
   })
 }
@@ -29,9 +30,9 @@ test "a frame before the first marker doesn't borrow its version" {
   expect summary([frame(0, [9]), :marker(1), frame(0, [8])]) == ["no_marker", "level=8"]
 }
 
-test "a frame with an unknown version doesn't fall back on the one before" {
+test "a frame with an unknown version is held, and doesn't fall back on the one before" {
   expect summary([:marker(1), :marker(3), frame(0, [9]), :marker(1), frame(0, [8])])
-    == ["unknown_version", "level=8"]
+    == ["held for 3", "level=8"]
 }
 
 test "a short frame doesn't read on into the next" {

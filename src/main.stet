@@ -20,8 +20,9 @@ import ./sensors
 import ./uploads
 import ./versions
 
-// Only an upload writes readings, so its claims cover every row that's stored.
+// Only an upload writes readings or holds frames, so its claims cover every row that's stored.
 claim never uses access.readings_from except [uploads.store_batch]
+claim never uses access.held_from except [uploads.store_batch]
 claim never uses uploads.store_batch except [uploads.upload]
 claim never uses uploads.upload except [uploads.receive]
 

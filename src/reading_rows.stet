@@ -57,7 +57,7 @@ fn of_frame(sensor: Str, frame: DecodedFrame) -> List<NewReading> {
 
 // ## What's stored for a batch
 
-// The decoded frames' rows follow each other in order, and a rejected frame has none.
+// The decoded frames' rows follow each other in order, and the other frames have none.
 pub spec fn are_rows_of(rows: [NewReading], sensor: Str, outcomes: [Outcome]) -> Bool {
   last = outcomes.last() else return rows.size == 0
   earlier = outcomes[..outcomes.size - 1]

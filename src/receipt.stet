@@ -3,14 +3,21 @@
 must only panic explicitly
 
 import json { Json }
-import ./decoder { Outcome, Rejection, reading_count }
+import ./decoder { Outcome, Rejection, held_count, reading_count }
 
 // `frame` counts the batch's frames from 0.
 pub data RejectedFrame { frame: Int, reason: Rejection }
-pub data Receipt is Json { frames: Int, readings: Int, rejected: List<RejectedFrame> }
 
-pub fn Receipt.of(outcomes: [Outcome], stored: Int) -> Receipt {
-  proved require stored == reading_count(outcomes)
+// `held` is none only in a receipt from before frames were held, which a retry gets as it was.
+pub data Receipt is Json {
+  frames: Int,
+  readings: Int,
+  held: Int? = none,
+  rejected: List<RejectedFrame>,
+}
+
+pub fn Receipt.of(outcomes: [Outcome], stored: Int, held: Int) -> Receipt {
+  proved require stored == reading_count(outcomes) and held == held_count(outcomes)
   claim is_receipt_for(result, outcomes)
 
   var rejected = List<RejectedFrame>()
@@ -18,12 +25,14 @@ pub fn Receipt.of(outcomes: [Outcome], stored: Int) -> Receipt {
     if outcome is :rejected(reason) { rejected.push(RejectedFrame { frame, reason }) }
   }
 
-  Receipt { frames: outcomes.size, readings: stored, rejected }
+  Receipt { frames: outcomes.size, readings: stored, held, rejected }
 }
 
 pub spec fn is_receipt_for(receipt: Receipt, outcomes: [Outcome]) -> Bool {
   receipt.frames == outcomes.size
     and receipt.readings == reading_count(outcomes)
+    and receipt.held is some(held)
+    and held == held_count(outcomes)
     and are_rejections_of(receipt.rejected, outcomes)
 }
 

@@ -1,4 +1,4 @@
-// A sensor uploads a batch, and its readings are stored in one transaction.
+// A sensor uploads a batch, and its readings and held frames are stored in one transaction.
 import error
 import json
 import sql
@@ -8,9 +8,10 @@ import server/http
 import server/repeats
 import server/slots
 import server/verbs { Verbs }
-import ./access { Readings, Sensor }
+import ./access { HeldFrames, Readings, Sensor }
 import ./batch { Record }
 import ./decoder { Outcome }
+import ./held_rows { NewHeld }
 import ./reading_rows { NewReading }
 import ./receipt { Receipt }
 import ./versions
@@ -102,6 +103,13 @@ fn store_batch(edit tx: Tx, sensor: Sensor, bytes: [u8]) -> Receipt {
     }
   }
 
+  // It's also sent the frames whose versions aren't registered, as they came, and no others.
+  claim before Tx.insert_all<HeldFrames, sql.Everyone, NewHeld>(_, _, items, _) {
+    any decoder.decode(_, _) returned outcomes {
+      held_rows.are_rows_of(items, sensor.name, outcomes)
+    }
+  }
+
   // Nothing else is sent to the database.
   claim never uses db.Db except [Tx.insert_all, versions.named_in]
 
@@ -118,15 +126,17 @@ fn store_batch(edit tx: Tx, sensor: Sensor, bytes: [u8]) -> Receipt {
     }
   }
 
-  // A receipt follows one insert, and describes the same outcomes.
+  // A receipt follows one insert into each table, and describes the same outcomes.
   claim if succeeds {
-    Tx.insert_all.calls.size == 1
+    Tx.insert_all.calls.size == 2
+      and Tx.insert_all<Readings, sql.Everyone, NewReading> called
+      and Tx.insert_all<HeldFrames, sql.Everyone, NewHeld> called
       and Tx.insert_all never failed
       and decoder.decode.calls.size == 1
       and any decoder.decode(_, _) returned outcomes { receipt.is_receipt_for(result, outcomes) }
   }
 
-  // Nothing else refuses a batch. In particular, a rejected frame doesn't.
+  // Nothing else refuses a batch. In particular, a rejected or a held frame doesn't.
   claim if fails {
     batch.parse(bytes) failed _
       or versions.named_in failed _
@@ -140,7 +150,8 @@ fn store_batch(edit tx: Tx, sensor: Sensor, bytes: [u8]) -> Receipt {
   schemas = versions.named_in(edit tx, records)
   if decoder.count_readings(records, schemas) > max_readings { fail too_many_readings() }
   outcomes = decoder.decode(records, schemas)
-  Receipt.of(outcomes, stored: store(edit tx, sensor, outcomes))
+  stored = store(edit tx, sensor, outcomes)
+  Receipt.of(outcomes, stored, held: hold(edit tx, sensor, outcomes))
 }
 
 // A body of one-bit fields could hold five times as many, which take too long to store while a
@@ -166,6 +177,14 @@ fn parse(bytes: [u8]) -> List<Record> {
 fn store(edit tx: Tx, sensor: Sensor, outcomes: [Outcome]) -> Int {
   rows = reading_rows.of(sensor.name, outcomes)
   added = tx.insert_all(access.readings_from(sensor), rows)
+  if added != rows.size { panic("the database adds every row") }
+  added
+}
+
+// Returns how many frames it held.
+fn hold(edit tx: Tx, sensor: Sensor, outcomes: [Outcome]) -> Int {
+  rows = held_rows.of(sensor.name, outcomes)
+  added = tx.insert_all(access.held_from(sensor), rows)
   if added != rows.size { panic("the database adds every row") }
   added
 }

@@ -24,7 +24,15 @@ fn stored() -> List<Text> {
     .map(row => row[0] else panic("it isn't null"))
 }
 
-test "a batch that switches versions stores its whole frames, and lists the others" {
+fn held() -> List<Text> {
+  test_db.rows("""
+    select concat_ws(' ', sensor, unix_seconds, version, encode(payload, 'hex'))
+    from held_frame order by id
+    """)
+    .map(row => row[0] else panic("it isn't null"))
+}
+
+test "a batch that switches versions stores its whole frames, and holds or lists the others" {
   with_server(() => {
     (_, north) = set_up()
     same: List<u8> = [0b101_11111, 0b111011_00]
@@ -40,8 +48,8 @@ test "a batch that switches versions stores its whole frames, and lists the othe
     ])
     expect reply.int_at("frames") == 5 and reply.int_at("readings") == 3
     expect reply.json_at("rejected")
-      == `[{"frame":0,"reason":"no_marker"},{"frame":2,"reason":"too_short"},`
-        + `{"frame":4,"reason":"unknown_version"}]`
+      == `[{"frame":0,"reason":"no_marker"},{"frame":2,"reason":"too_short"}]`
+    expect reply.int_at("held") == 1 and held() == ["north 14 3 bfec"]
     expect stored() == [
       "north 11 1 level 191 191",
       "north 4294967295 2 mode 5 5",
@@ -53,11 +61,11 @@ test "a batch that switches versions stores its whole frames, and lists the othe
 test "a malformed or empty batch stores nothing" {
   with_server(() => {
     (_, north) = set_up()
-    good = encode([:marker(1), frame(1, [5])])
+    good = encode([:marker(1), frame(1, [5]), :marker(3), frame(2, [6])])
     expect north.call_with_bytes("POST", "/batches", good + [2, 0]).text_at("code") == "cut_short"
     expect north.call_with_bytes("POST", "/batches", good + [0]).text_at("code") == "unknown_tag"
-    expect send(north, []).body == `{"frames":0,"readings":0,"rejected":[]}`
-    expect stored() == []
+    expect send(north, []).body == `{"frames":0,"readings":0,"held":0,"rejected":[]}`
+    expect stored() == [] and held() == []
   })
 }
 
@@ -88,10 +96,13 @@ test "a batch is stored whole and once, whatever fails before its retry" {
   set_time_limit(5m)
   with_server(() => {
     north = set_up().1.with_header("idempotency-key", "batch-1")
-    first = simulate(() => send(north, two_frames))
-    expect stored() == two_readings or (stored() == [] and first.end is not :status(200))
-    expect becomes_true(5m, () => send(north, two_frames).end is :status(200))
-    expect stored() == two_readings
+    records = two_frames + [:marker(3), frame(3, [7])]
+    whole: List<Text> = two_readings + ["north 3 3 07"]
+    first = simulate(() => send(north, records))
+    kept = stored() + held()
+    expect kept == whole or (kept == [] and first.end is not :status(200))
+    expect becomes_true(5m, () => send(north, records).end is :status(200))
+    expect stored() + held() == whole
   })
 }
 
@@ -202,15 +213,15 @@ test "a sensor outlasts the engineer who issued its key" {
   })
 }
 
-test "a retry gets the first receipt, so a rejected frame is sent again under a new key" {
+test "a retry gets the first receipt and holds no more, so a rejected frame needs a new key" {
   with_server(() => {
-    (admin, north) = set_up()
-    records: List<Record> = [:marker(1), frame(1, [5]), :marker(3), frame(2, [6])]
+    (_, north) = set_up()
+    records: List<Record> = [frame(2, [6]), :marker(1), frame(1, [5]), :marker(3), frame(3, [7])]
     receipt = send(under_key(north, "batch-1"), records).body
-    expect try_registering(admin, 3, [unsigned("late", 8)]).status() == 201
     expect send(under_key(north, "batch-1"), records).body == receipt
-    expect send(under_key(north, "batch-2"), records[2..]).int_at("readings") == 1
-    expect stored() == ["north 1 1 level 5 5", "north 2 3 late 6 6"]
+    expect send(under_key(north, "batch-2"), [:marker(1), frame(2, [6])]).int_at("readings") == 1
+    expect stored() == ["north 1 1 level 5 5", "north 2 1 level 6 6"]
+    expect held() == ["north 3 3 07"]
   })
 }
 
@@ -395,7 +406,25 @@ test "a batch that names many versions has each frame decoded with its own" {
       records.extend([:marker(version), frame(0, [7]), :marker(version + 1), frame(0, [7])])
     }
 
-    expect send(north, records).int_at("rejected.size") == count
+    expect send(north, records).int_at("held") == count
+    expect held() == List.filled_by(count, n => "north 0 {201 - 2 * n} 07")
     expect stored() == List.filled_by(count, n => "north 0 {200 - 2 * n} f{200 - 2 * n} 7 7")
+  })
+}
+
+test "an upload whose key is revoked during a slow body gets 503, and stores and holds nothing" {
+  with_server(() => {
+    (admin, north) = set_up()
+    records = two_frames + [:marker(3), frame(3, [7])]
+    (reply, _) = tasks.all(
+      () => send(north.with_slow_body(10s), records),
+      () => {
+        wait(1s)
+        expect admin.delete("/sensors/north/key").status() == 204
+      },
+    )
+    expect reply.status() == 503 and reply.header("retry-after") != ""
+    expect send(north, records).status() == 401
+    expect stored() == [] and held() == []
   })
 }

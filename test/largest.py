@@ -50,9 +50,10 @@ def check_largest_batches(admin):
     call("POST", "/batches", key, marker(1) + widest * 201, 413)
     call("POST", "/batches", key, marker(1) + frame(1, bytes(MAX_BODY - 9)), 413)
     assert len(upload(key, filled_with(1, frame(1, b"")))["rejected"]) == 9_361
-    longest_receipt = upload(key, filled_with(999, frame(1, b"")), "longest")
+    longest_receipt = upload(key, filled_with(1, frame(1, b"")), "longest")
     assert len(longest_receipt["rejected"]) == 9_361
-    assert upload(key, filled_with(999, frame(1, b"")), "longest") == longest_receipt
+    assert upload(key, filled_with(1, frame(1, b"")), "longest") == longest_receipt
+    assert upload(key, filled_with(999, frame(1, b"")))["held"] == 9_361
     assert upload(key, b"".join(map(marker, range(MAX_BODY // 3))))["frames"] == 0
     assert download(admin, "") == []
 

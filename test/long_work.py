@@ -19,7 +19,7 @@ MOST_VERSIONS = b"".join(marker(version) + FRAME for version in VERSIONS)
 def check_one_at_a_time(admin):
     key = add_sensor(admin, "north")
     call("POST", "/batches", key, MOST_READINGS, 413)
-    assert upload(key, MOST_VERSIONS) == {"frames": 200, "readings": 100_000, "rejected": []}
+    assert upload(key, MOST_VERSIONS) == {"frames": 200, "readings": 100_000, "held": 0, "rejected": []}
     page = json.loads(call("GET", "/schemas", admin))
     assert page["items"] == [{"version": version, "fields": FIELDS} for version in VERSIONS[:100]]
 

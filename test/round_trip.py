@@ -48,7 +48,7 @@ def run_sensor(name, key, schemas):
     """Uploads batches, and returns the rows that they should have stored."""
     rng, rows = random.Random(name), []
     for _ in range(20):
-        batch, rejected, version = b"", [], None
+        batch, rejected, held, version = b"", [], 0, None
         for position in range(30):
             if rng.random() < 0.4:
                 version = rng.choice([*schemas, UNREGISTERED])
@@ -56,8 +56,10 @@ def run_sensor(name, key, schemas):
             fields = schemas.get(version, schemas[0])
             numbers = [random_number(rng, field) for field in fields]
             payload, seconds = pack(rng, fields, numbers), rng.randrange(2**32)
-            if version not in schemas:
-                rejected.append({"frame": position, "reason": "no_marker" if version is None else "unknown_version"})
+            if version is None:
+                rejected.append({"frame": position, "reason": "no_marker"})
+            elif version == UNREGISTERED:
+                held += 1
             elif rng.random() < 0.2:
                 payload = payload[:-1]
                 rejected.append({"frame": position, "reason": "too_short"})
@@ -66,7 +68,8 @@ def run_sensor(name, key, schemas):
                 for field, n in zip(fields, numbers):
                     rows.append([name, field["name"], time, value_of(n, field["scale"]), str(n), str(version)])
             batch += frame(seconds, payload)
-        assert upload(key, batch)["rejected"] == rejected
+        receipt = upload(key, batch)
+        assert (receipt["rejected"], receipt["held"]) == (rejected, held)
     return sorted(rows, key=lambda row: row[2])
 
 
