@@ -91,6 +91,8 @@ HeldFrames is tables.Shared {
   fixed = ["id", "sensor", "version", "unix_seconds", "payload"]
 }
 
+pub fn held() -> sql.Rows<HeldFrames> { HeldFrames.rows().read_only() }
+
 pub fn held_from(sensor: Sensor) -> sql.Writable<HeldFrames, sql.Everyone> {
   HeldFrames.rows().restrict_to("sensor = {sensor.name}")
 }

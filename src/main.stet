@@ -14,6 +14,7 @@ import server/session_sql
 import ./access { Role }
 import ./accounts
 import ./database
+import ./held
 import ./readings
 import ./searches
 import ./sensors
@@ -31,6 +32,7 @@ fn add_routes(edit router: http.Router<Text>) {
   versions.add_routes(edit router)
   sensors.add_routes(edit router)
   uploads.add_routes(edit router)
+  held.add_routes(edit router)
   readings.add_routes(edit router)
   searches.add_routes(edit router)
   router.health("/healthz", () => true)

@@ -20,6 +20,8 @@ fn set_up_operator(name: Str) -> Customer {
   expect try_registering(admin, version, [unsigned("level", 8)]).status() == 201
   sensor = add_sensor(admin, "sensor-{version}")
   expect send(sensor, [:marker(version), frame(0, [7])]).status() == 200
+  expect send(sensor, [:marker(999), frame(0, [7])]).status() == 200
+  expect person.get("/held/sensor-{version}/999").status() == 200
 
   Customer {
     people: [person, sensor],
@@ -42,12 +44,13 @@ fn with_readings(scene: fn()) {
 }
 
 // This finds each route by itself, including any that are added later. The team shares its sensors,
-// schemas and readings, so what's kept apart is each person's saved searches.
+// schemas, held frames and readings, so what's kept apart is each person's saved searches.
 test "each route keeps operators apart, and within their role" {
   set_time_limit(5m)
   access_test.run(with_readings, set_up_operator, [
     :shared("/schemas/*"),
     :shared("/sensors/*"),
+    :shared("/held/*"),
     :shared("/readings"),  // searches.tests checks that `saved` only takes the caller's own.
     :shared("/readings.csv"),
   ])

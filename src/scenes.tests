@@ -67,23 +67,54 @@ pub fn send(sensor: TestClient, records: [Record]) -> Reply {
   sensor.call_with_bytes("POST", "/batches", fixtures.encode(records))
 }
 
-// Stores six readings. The oldest arrive last.
+// Stores six readings, of which the oldest arrive last, and holds one frame.
 pub fn upload_sample() {
   admin = session_of("admin")
   expect try_registering(admin, 1, [signed("heat", 8, "0.5"), unsigned("level", 8)]).status() == 201
   (north, south) = (add_sensor(admin, "north"), add_sensor(admin, "south"))
   expect send(north, [:marker(1), frame(60, [0xFD, 20]), frame(120, [5, 30])]).status() == 200
-  expect send(south, [:marker(1), frame(0, [1, 10])]).status() == 200
+  expect send(south, [:marker(1), frame(0, [1, 10]), :marker(9), frame(0, [1])]).status() == 200
 }
 
-// Returns the values that a search finds, by following its pages to the end.
-pub fn values_found(by: TestClient, query: Str, after: Str = "") -> List<Text> {
-  var values = List<Text>(), next: Text = after
+// Registers version 1, and returns the admin and the sensors "north" and "south".
+pub fn start_holding() -> (TestClient, TestClient, TestClient) {
+  admin = session_of("admin")
+  expect try_registering(admin, 1, fixtures.first_fields()).status() == 201
+  (admin, add_sensor(admin, "north"), add_sensor(admin, "south"))
+}
+
+// Follows a list's pages to the end. `describe` is given a page, and an item's path in it.
+fn all_items(
+  by: TestClient,
+  target: Str,
+  after: Str,
+  describe: fn(Reply, Str) -> Text,
+) -> List<Text> {
+  var items = List<Text>(), next: Text = after
   loop {
-    page = by.get("/readings?{query}&after={next}")
-    for at in 0..page.int_at("items.size") { values.push(page.text_at("items.{at}.value")) }
-    next = json.parse(page.body).at("next").opt_text() else return values
+    page = by.get("{target}&after={next}")
+    for at in 0..page.int_at("items.size") { items.push(describe(page, "items.{at}")) }
+    next = json.parse(page.body).at("next").opt_text() else return items
   }
+}
+
+pub fn values_found(by: TestClient, query: Str, after: Str = "") -> List<Text> {
+  all_items(by, "/readings?{query}", after, (page, item) => page.text_at("{item}.value"))
+}
+
+pub fn held_pairs(by: TestClient, limit: Int = 100) -> List<Text> {
+  all_items(by, "/held?limit={limit}", "", (page, item) => {
+    pair = "{page.text_at("{item}.sensor")}/{page.int_at("{item}.version")}"
+    "{pair}: {page.int_at("{item}.waiting")} waiting, {page.int_at("{item}.too_short")} too short"
+  })
+}
+
+// Returns the payloads, and marks those that are too short.
+pub fn held_frames(by: TestClient, pair: Str, limit: Int = 100) -> List<Text> {
+  all_items(by, "/held/{pair}?limit={limit}", "", (page, item) => {
+    mark = if page.json_at("{item}.too_short") == "true" { " too short" } else { "" }
+    page.text_at("{item}.payload") + mark
+  })
 }
 
 pub fn sheet_of(reply: Reply) -> List<List<Text>> {

@@ -26,7 +26,7 @@ pub fn add_routes(edit router: http.Router<Text>) {
 }
 
 // A name goes in a path as it is.
-type Name = Text where is_name(it), "must have 1 to 64 letters, digits, hyphens or underscores"
+pub type Name = Text where is_name(it), "must have 1 to 64 letters, digits, hyphens or underscores"
 
 fn is_name(text: Str) -> Bool {
   1 <= text.size <= 64 and text.bytes.all(c => c.is_letter() or c.is_digit() or c is '-' | '_')
