@@ -84,6 +84,11 @@ pub fn readings_from(sensor: Sensor) -> sql.Writable<Readings, sql.Everyone> {
   Readings.rows().restrict_to("sensor = {sensor.name}")
 }
 
+// For held frames' readings. A key that worked sent those, so this asks for none.
+pub fn late_readings(version: Int) -> sql.Writable<Readings, sql.Everyone> {
+  Readings.rows().restrict_to("version = {version}")
+}
+
 pub type HeldFrames {}
 
 HeldFrames is tables.Shared {
@@ -95,6 +100,10 @@ pub fn held() -> sql.Rows<HeldFrames> { HeldFrames.rows().read_only() }
 
 pub fn held_from(sensor: Sensor) -> sql.Writable<HeldFrames, sql.Everyone> {
   HeldFrames.rows().restrict_to("sensor = {sensor.name}")
+}
+
+pub fn waiting_for(version: Int) -> sql.Writable<HeldFrames, sql.Everyone> {
+  HeldFrames.rows().where("version = {version} and not too_short")
 }
 
 pub type Searches {}

@@ -39,7 +39,8 @@ pub fn decode(records: [Record], schemas: Schemas) -> List<Outcome> {
   outcomes
 }
 
-fn decode_frame(frame: Frame, in_effect: Version?, schemas: Schemas) -> Outcome {
+pub fn decode_frame(frame: Frame, in_effect: Version?, schemas: Schemas) -> Outcome {
+  from schemas
   claim is_outcome_of(result, frame, in_effect, schemas)
 
   version = in_effect else return :rejected(:no_marker)
@@ -98,7 +99,7 @@ spec fn last_marker(records: [Record]) -> Version? {
   }
 }
 
-spec fn is_outcome_of(
+pub spec fn is_outcome_of(
   outcome: Outcome,
   frame: Frame,
   in_effect: Version?,

@@ -13,6 +13,7 @@ import server/session
 import server/session_sql
 import ./access { Role }
 import ./accounts
+import ./backlog
 import ./database
 import ./held
 import ./readings
@@ -21,7 +22,10 @@ import ./sensors
 import ./uploads
 import ./versions
 
-// Only an upload writes readings or holds frames, so its claims cover every row that's stored.
+// Only an upload and the backlog write readings or held frames, so their claims cover every row
+// that's stored.
+claim never uses access.late_readings except [backlog.decode_some]
+claim never uses access.waiting_for except [backlog.decode_some]
 claim never uses access.readings_from except [uploads.store_batch]
 claim never uses access.held_from except [uploads.store_batch]
 claim never uses uploads.store_batch except [uploads.upload]
@@ -35,6 +39,7 @@ fn add_routes(edit router: http.Router<Text>) {
   held.add_routes(edit router)
   readings.add_routes(edit router)
   searches.add_routes(edit router)
+  backlog.start(edit router)
   router.health("/healthz", () => true)
 }
 

@@ -42,7 +42,7 @@ pub fn of(sensor: Str, outcomes: [Outcome]) -> List<NewReading> {
   rows
 }
 
-fn of_frame(sensor: Str, frame: DecodedFrame) -> List<NewReading> {
+pub fn of_frame(sensor: Str, frame: DecodedFrame) -> List<NewReading> {
   claim are_rows_of_frame(result, sensor, frame)
 
   frame.readings.map(reading => NewReading {
@@ -68,7 +68,7 @@ pub spec fn are_rows_of(rows: [NewReading], sensor: Str, outcomes: [Outcome]) ->
     and are_rows_of_frame(rows[start..], sensor, frame)
 }
 
-spec fn are_rows_of_frame(rows: [NewReading], sensor: Str, frame: DecodedFrame) -> Bool {
+pub spec fn are_rows_of_frame(rows: [NewReading], sensor: Str, frame: DecodedFrame) -> Bool {
   rows.size == frame.readings.size and every at, row in rows {
     row.sensor == sensor
       and row.field == frame.readings[at].field

@@ -4,7 +4,7 @@ import csv
 import json
 import keys { FakeKeys }
 import server/db { Schema }
-import server/scenarios { Reply, TestClient, anonymous, as_user }
+import server/scenarios { Reply, TestClient, anonymous, as_user, becomes_true }
 import server/test_db
 import ./batch { Record }
 import ./database
@@ -120,4 +120,9 @@ pub fn held_frames(by: TestClient, pair: Str, limit: Int = 100) -> List<Text> {
 pub fn sheet_of(reply: Reply) -> List<List<Text>> {
   expect reply.status() == 200
   csv.rows(reply.body.strip_prefix("\u{feff}") else panic("a sheet has a byte-order mark"), ',')
+}
+
+// The service has a few seconds to begin, and a test's statements take no time.
+pub fn wait_for_decoding(by: TestClient) {
+  expect becomes_true(3s, () => held_pairs(by).all(pair => pair.contains(": 0 waiting")))
 }

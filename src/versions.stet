@@ -22,7 +22,7 @@ pub fn add_routes(edit router: http.Router<Text>) {
   router.read("GET /schemas/:version", show)
 }
 
-const max_fields = 500
+pub const max_fields = 500
 
 type Fields = List<Field> where 1 <= it.size <= max_fields
 

@@ -1,0 +1,96 @@
+// Decodes the held frames whose version has been registered. Each copy of the server looks for them
+// in the table itself, so no crash, and no upload that overlaps a registration, can leave one
+// behind.
+import sql
+import tasks
+import server/db { Tx }
+import server/http
+import ./access { Readings }
+import ./late_rows { Changes, LateReading, Waiting }
+import ./schema { Version }
+import ./versions
+
+pub fn start(edit router: http.Router<Text>) { router.background(run) }
+
+const poll_interval = 1s
+
+// Without this, a connection that has gone silent would stop the work.
+const step_time_limit = 30s
+
+// A failure is logged and tried again here, since the router would wait up to a minute to do that.
+fn run() {
+  loop {
+    taken = take_turns() catch e {
+      Log.line("couldn't look for held frames: {e}")
+      0
+    }
+
+    if tasks.sleep(if taken > 0 { 0s } else { poll_interval }) is not :woke { return }
+  }
+}
+
+// Gives each version one turn, so that a long backlog doesn't hold up a later one. Returns how many
+// frames stopped waiting.
+fn take_turns() -> Int {
+  var taken = 0
+  for version in tasks.limit_waits(step_time_limit, ready_versions) {
+    taken += tasks.limit_waits(step_time_limit, () => take_turn(version)) catch e {
+      if tasks.is_canceled() { break }
+      Log.line("couldn't decode the frames that are held for version {version}: {e}")
+      0
+    }
+  }
+
+  taken
+}
+
+// This reads one index entry for each registered version, however many frames are held.
+fn ready_versions() -> List<Version> {
+  db.all<Version>("""
+    select version from {access.versions()} registered
+    where (
+      select min(held.unix_seconds) from {access.held()} held
+      where held.version = registered.version and not held.too_short) is not null
+    """)
+}
+
+// Locks keep other copies and a discard away from the frames. A serializable transaction would
+// conflict with uploads as well, and make them run again.
+fn take_turn(version: Version) -> Int { db.read_committed(tx => decode_some(edit tx, version)) }
+
+// A turn holds its core and its frames' locks, and a payload may have 64 KiB.
+const readings_per_turn = 10_000
+const frames_per_turn = 250
+
+// Returns how many frames stopped waiting.
+fn decode_some(edit tx: Tx, version: Version) -> Int {
+  schemas = versions.named_in(edit tx, [:marker(version)])
+  fields = schemas.get(version) else panic("a version is never removed")
+  frames =
+    lock_waiting(edit tx, version, min(frames_per_turn, readings_per_turn.ceil_div(fields.size)))
+  changes = Changes.of(frames, late_rows.decode(frames, version, schemas))
+  added = tx.insert_all(access.late_readings(version), changes.readings)
+  if added != changes.readings.size { panic("the database adds every row") }
+  release(edit tx, version, changes.decoded)
+  mark_too_short(edit tx, version, changes.too_short)
+  frames.size
+}
+
+fn lock_waiting(edit tx: Tx, version: Version, most: Int) -> List<Waiting> {
+  tx.all<Waiting>("""
+    select id, sensor, unix_seconds, payload from {access.waiting_for(version)}
+    order by unix_seconds, id limit {most} for update skip locked
+    """)
+}
+
+fn release(edit tx: Tx, version: Version, ids: [Int]) {
+  removed = tx.execute_and_count("delete from {access.waiting_for(version)} where id = any({ids})")
+  if removed != ids.size { panic("the frames are locked") }
+}
+
+fn mark_too_short(edit tx: Tx, version: Version, ids: [Int]) {
+  marked = tx.execute_and_count(
+    "update {access.waiting_for(version)} set too_short = true where id = any({ids})"
+  )
+  if marked != ids.size { panic("the frames are locked") }
+}

@@ -1,0 +1,101 @@
+// Decodes held frames whose version has been registered, and says what becomes of each.
+
+must only panic explicitly
+
+import sql { Row }
+import ./batch { Frame }
+import ./decoder { DecodedFrame, Outcome, Schemas }
+import ./reading_rows { NewReading }
+import ./schema { Version }
+
+// A held frame, as it's loaded.
+pub data Waiting is Row { id: Int, sensor: Text, unix_seconds: u32, payload: List<u8> }
+  where payload.size <= 65_535
+
+pub fn Waiting.frame(self) -> Frame { Frame { unix_seconds: @unix_seconds, payload: @payload } }
+
+// A reading's id is its frame's plus its field's position. So it sorts where it would have if it
+// had been stored at upload, and the table's key refuses it a second time.
+pub data LateReading is Row { id: Int, reading: NewReading }
+
+// `decoded` and `too_short` have frames' ids.
+pub data Changes { readings: List<LateReading>, decoded: List<Int>, too_short: List<Int> }
+
+// Returns an outcome for each frame, in order.
+pub fn decode(frames: [Waiting], version: Version, schemas: Schemas) -> List<Outcome> {
+  claim result.size == frames.size and every at, outcome in result {
+    decoder.is_outcome_of(outcome, frames[at].frame(), version, schemas)
+  }
+
+  frames.map(waiting => decoder.decode_frame(waiting.frame(), version, schemas))
+}
+
+pub fn Changes.of(frames: [Waiting], outcomes: [Outcome]) -> Changes {
+  proved require frames.size == outcomes.size
+  claim are_rows_of(result.readings, frames, outcomes)
+  claim are_ids_of(result.decoded, result.too_short, frames, outcomes)
+
+  var readings = List<LateReading>(), decoded = List<Int>(), too_short = List<Int>()
+  for at, waiting in frames {
+    invariant are_rows_of(readings, frames[..at], outcomes[..at])
+    invariant are_ids_of(decoded, too_short, frames[..at], outcomes[..at])
+
+    if outcomes[at] is :decoded(frame) {
+      readings.append(of_frame(waiting, frame))
+      decoded.push(waiting.id)
+    } else if outcomes[at] is :rejected(:too_short) {
+      too_short.push(waiting.id)
+    }
+  }
+
+  Changes { readings, decoded, too_short }
+}
+
+fn of_frame(waiting: Waiting, frame: DecodedFrame) -> List<LateReading> {
+  claim are_rows_of_frame(result, waiting, frame)
+
+  rows = reading_rows.of_frame(waiting.sensor, frame)
+  List.filled_by(rows.size, at => {
+    id = waiting.id.checked_add(at) else panic("the counter of ids is far from its end")
+    LateReading { id, reading: rows[at] }
+  })
+}
+
+// ## What's stored for held frames
+
+// The decoded frames' rows follow each other in order, and the other frames have none.
+pub spec fn are_rows_of(rows: [LateReading], frames: [Waiting], outcomes: [Outcome]) -> Bool {
+  last = outcomes.last() else return rows.size == 0 and frames.size == 0
+  waiting = frames.last() else return false
+  (earlier_frames, earlier) = (frames[..frames.size - 1], outcomes[..outcomes.size - 1])
+  :decoded(frame) = last else return are_rows_of(rows, earlier_frames, earlier)
+  start = rows.size - frame.readings.size
+  start >= 0
+    and are_rows_of(rows[..start], earlier_frames, earlier)
+    and are_rows_of_frame(rows[start..], waiting, frame)
+}
+
+// Apart from their ids, they're the rows that an upload stores for this frame.
+spec fn are_rows_of_frame(rows: [LateReading], waiting: Waiting, frame: DecodedFrame) -> Bool {
+  reading_rows.are_rows_of_frame(rows.map(row => row.reading), waiting.sensor, frame)
+    and every at, row in rows { row.id == waiting.id + at }
+}
+
+// Each list has the ids of just the frames with that outcome, in order.
+pub spec fn are_ids_of(
+  decoded: [Int],
+  too_short: [Int],
+  frames: [Waiting],
+  outcomes: [Outcome],
+) -> Bool {
+  last = outcomes.last() else return decoded.size == 0 and too_short.size == 0 and frames.size == 0
+  waiting = frames.last() else return false
+  (earlier_frames, earlier) = (frames[..frames.size - 1], outcomes[..outcomes.size - 1])
+  match last {
+    :decoded(_) => decoded.last() == some(waiting.id)
+      and are_ids_of(decoded[..decoded.size - 1], too_short, earlier_frames, earlier)
+    :rejected(:too_short) => too_short.last() == some(waiting.id)
+      and are_ids_of(decoded, too_short[..too_short.size - 1], earlier_frames, earlier)
+    else => are_ids_of(decoded, too_short, earlier_frames, earlier)
+  }
+}
