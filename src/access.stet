@@ -102,6 +102,8 @@ pub fn held_from(sensor: Sensor) -> sql.Writable<HeldFrames, sql.Everyone> {
   HeldFrames.rows().restrict_to("sensor = {sensor.name}")
 }
 
+pub fn held_for(_: Engineer) -> sql.Writable<HeldFrames, sql.Everyone> { HeldFrames.rows() }
+
 pub fn waiting_for(version: Int) -> sql.Writable<HeldFrames, sql.Everyone> {
   HeldFrames.rows().where("version = {version} and not too_short")
 }

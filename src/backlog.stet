@@ -1,7 +1,6 @@
 // Decodes the held frames whose version has been registered. Each copy of the server looks for them
 // in the table itself, so no crash, and no upload that overlaps a registration, can leave one
 // behind.
-import sql
 import tasks
 import server/db { Tx }
 import server/http

@@ -4,7 +4,7 @@ import server/test_db
 import ./batch { Record }
 import ./fixtures { frame, late_fields, mixed_batch, t0, unsigned }
 import ./scenes {
-  held_frames, held_pairs, send, sheet_of, start_holding, try_registering, values_found,
+  held_frames, held_pairs, row_count, send, sheet_of, start_holding, try_registering, values_found,
   wait_for_decoding, with_new_key, with_server,
 }
 
@@ -18,10 +18,6 @@ fn register_late(admin: TestClient) {
 
 fn register_byte(admin: TestClient, version: Int) {
   expect try_registering(admin, version, [unsigned("level", 8)]).status() == 201
-}
-
-fn count(table: Sql) -> Text {
-  test_db.rows("select count(*) from {table}")[0][0] else panic("it isn't null")
 }
 
 test "held frames are decoded once their version is registered, and a short one stays" {
@@ -166,7 +162,7 @@ test "decoding goes on at once after a kill or a long outage" {
     (admin, north, _) = start_holding()
     expect send(north, mixed_batch()).status() == 200
     register_late(admin)
-    expect count("reading") == "2"
+    expect row_count("reading") == 2
     if each(true, false) {
       kill()
       scenarios.start([])
@@ -191,7 +187,7 @@ test "whatever fails, each held frame is decoded once, or is still held" {
     state = test_db.rows("select (select count(*) from reading) || ' ' || count(*) from held_frame")
     expect state == [["2 3"]] or state == [["8 1"]]
 
-    expect becomes_true(2m, () => count("held_frame") == "1")
+    expect becomes_true(2m, () => row_count("held_frame") == 1)
     expect becomes_true(5m, () => admin.get("/held").end is :status(200))
     expect values_found(admin, "") == mixed_values
     expect held_frames(admin, "north/2") == ["bfec too short"]

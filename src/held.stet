@@ -1,18 +1,25 @@
-// People look at the frames that are held, because their version wasn't registered when they came.
+// People look at the frames that are held, because their version wasn't registered when they came,
+// and engineers discard those that nobody wants.
 import codec
 import error
 import json { Json }
 import sql { Row }
 import server/db { Page, Tx }
-import server/http { SignedIn }
+import server/http { Request, Response, SignedIn }
+import server/repeats
 import server/verbs { Verbs }
-import ./access { Paging }
+import ./access { Engineer, Paging }
 import ./schema { Version }
 import ./sensors
 
 pub fn add_routes(edit router: http.Router<Text>) {
   router.read("GET /held", summarize)
   router.query("GET /held/:sensor/:version", list)
+
+  // A pair may have any number of frames, so this has as long as a transaction can take.
+  router.with(http.Options { time_limit: 30m }, group => {
+    group.write("DELETE /held/:sensor/:version", discard)
+  })
 }
 
 data Summary is Json, Row {
@@ -63,4 +70,39 @@ fn list(
   }
 
   Page { items: page.items.map(Stored.shown), next: page.next }
+}
+
+// This isn't a `change`, since a serializable one would start again each time that the backlog had
+// decoded one of its frames. At read committed it waits for those frames, and takes the rest.
+fn discard(
+  engineer: Engineer,
+  request: Request,
+  sensor: sensors.Name,
+  version: Version,
+) -> Response {
+  key = idempotency_key(request, engineer)
+  match db.read_committed(
+    tx => tx.once(key, same => delete_frames(engineer, edit same, sensor, version))
+  ) {
+    :first(_) => http.empty(204)
+    :repeat(_) => http.empty(204).header("x-already-done", "1")
+    :different => fail error.conflict("that key was used for another request", code: "key_reused")
+    :running => fail repeats.still_running()
+  }
+}
+
+// A late retry mustn't discard frames that have arrived since.
+fn idempotency_key(request: Request, engineer: Engineer) -> repeats.Key? {
+  text = try request.header("idempotency-key")
+  if text.is_empty() { return none }
+  repeats.key(request, whose: engineer.caller.owner(), text, compared: "")
+}
+
+// Returns how many there were.
+fn delete_frames(engineer: Engineer, edit tx: Tx, sensor: Str, version: Version) -> Int {
+  deleted = tx.execute_and_count(
+    "delete from {access.held_for(engineer)} where sensor = {sensor} and version = {version}"
+  )
+  if deleted == 0 { fail error.not_found() }
+  deleted
 }

@@ -1,7 +1,11 @@
 import keys
-import server/scenarios { anonymous }
-import ./fixtures { encode, frame, mixed_batch, t0 }
-import ./scenes { held_frames, held_pairs, hire, send, start_holding, values_found, with_server }
+import tasks
+import server/scenarios { anonymous, set_peer, wait }
+import ./fixtures { encode, frame, late_fields, mixed_batch, t0 }
+import ./scenes {
+  held_frames, held_pairs, hire, send, start_holding, try_registering, values_found,
+  wait_for_decoding, with_server,
+}
 
 with scenarios, Keys, keys.KeyChecks = scenes.test_keys()
 
@@ -83,5 +87,71 @@ test "anyone who's signed in can look, and a pair with no frames gets 404" {
     for pair in ["north/1", "south/2", "nobody/2", "North/2", "north/65536", "north/x"] {
       expect otto.get("/held/{pair}").status() == 404
     }
+  })
+}
+
+test "only an engineer discards a pair's frames, which are then never decoded" {
+  with_server(() => {
+    (admin, north, south) = start_holding()
+    (eve, otto) = (hire("eve", "engineer"), hire("otto", "operator"))
+    for sensor in [north, south] { expect send(sensor, mixed_batch()).int_at("held") == 3 }
+    for pair in ["north/2", "south/2"] { expect held_frames(otto, pair).size == 3 }
+    expect otto.delete("/held/north/2").status() == 403
+    expect north.delete("/held/north/2").status() == 401
+    expect eve.delete("/held/north/2").status() == 204
+    expect eve.delete("/held/north/2").status() == 404 and eve.get("/held/north/2").status() == 404
+
+    expect eve.delete("/sensors/south/key").status() == 204
+    expect try_registering(eve, 2, late_fields()).status() == 201
+    wait_for_decoding(admin)
+    decoded = values_found(otto, "sensor=south")
+    expect values_found(otto, "sensor=north").size == 2 and decoded.size == 8
+    expect held_pairs(otto) == ["south/2: 0 waiting, 1 too short"]
+
+    expect eve.delete("/held/south/2").status() == 204
+    expect held_pairs(otto) == [] and values_found(otto, "sensor=south") == decoded
+  })
+}
+
+test "a discard leaves other versions' frames and later ones, even if it's repeated" {
+  with_server(() => {
+    (admin, north, _) = start_holding()
+    expect send(north, [:marker(2), frame(0, [1]), :marker(3), frame(0, [2])]).status() == 200
+    retrying = admin.with_header("idempotency-key", "once")
+    expect retrying.delete("/held/north/4").status() == 404
+    expect retrying.delete("/held/north/2").status() == 204
+    expect send(north, [:marker(2), frame(0, [3])]).int_at("held") == 1
+    expect retrying.delete("/held/north/2").status() == 204
+    expect retrying.delete("/held/north/3").status() == 409
+    expect held_frames(admin, "north/2") == ["03"] and held_frames(admin, "north/3") == ["02"]
+  })
+}
+
+test "a page after the last frame is empty, and only gets 404 once the pair has none" {
+  with_server(() => {
+    (admin, north, _) = start_holding()
+    expect send(north, [:marker(2), frame(0, []), frame(1, [1, 2, 3])]).status() == 200
+    later = "/held/north/2?after={admin.get("/held/north/2?limit=1").text_at("next")}"
+    expect try_registering(admin, 2, late_fields()).status() == 201
+    wait_for_decoding(admin)
+    expect admin.get(later).int_at("items.size") == 0
+    expect admin.delete("/held/north/2").status() == 204
+    expect admin.get(later).status() == 404
+  })
+}
+
+test "no frame is decoded after a discard that raced with the decoding is answered" {
+  set_time_limit(5m)
+  with_server(() => {
+    (admin, north, _) = start_holding()
+    expect send(north, mixed_batch()).status() == 200
+    set_peer("sql", :slow(50ms))
+    expect try_registering(admin, 2, late_fields()).status() == 201
+    wait(100ms * each(0..16))
+    statuses = tasks.map_index(2, _ => admin.delete("/held/north/2").status())
+    at_discard = scenes.row_count("reading")
+    wait(3s)
+    expect statuses.sorted() == [204, 404] and held_pairs(admin) == []
+    expect [2, 8].has(at_discard) and scenes.row_count("reading") == at_discard
   })
 }

@@ -31,6 +31,7 @@ fn set_up_operator(name: Str) -> Customer {
       (sensor, "/* except /batches /login /healthz"),
       (person, "POST DELETE /schemas/*"),
       (person, "POST DELETE /sensors/*"),
+      (person, "DELETE /held/*"),
       (person, "POST /batches"),
     ],
   }

@@ -3,6 +3,7 @@
 import csv
 import json
 import keys { FakeKeys }
+import sql
 import server/db { Schema }
 import server/scenarios { Reply, TestClient, anonymous, as_user, becomes_true }
 import server/test_db
@@ -125,4 +126,9 @@ pub fn sheet_of(reply: Reply) -> List<List<Text>> {
 // The service has a few seconds to begin, and a test's statements take no time.
 pub fn wait_for_decoding(by: TestClient) {
   expect becomes_true(3s, () => held_pairs(by).all(pair => pair.contains(": 0 waiting")))
+}
+
+// This asks the database itself, so it takes none of the scene's time.
+pub fn row_count(table: Sql) -> Int {
+  test_db.rows("select count(*) from {table}")[0][0]?.to_int() else panic("a count is a number")
 }
