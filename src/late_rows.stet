@@ -14,8 +14,8 @@ pub data Waiting is Row { id: Int, sensor: Text, unix_seconds: u32, payload: Lis
 
 pub fn Waiting.frame(self) -> Frame { Frame { unix_seconds: @unix_seconds, payload: @payload } }
 
-// A reading's id is its frame's plus its field's position. So it sorts where it would have if it
-// had been stored at upload, and the table's key refuses it a second time.
+// A reading's id is its frame's plus its field's position. So it sorts among the readings that
+// were uploaded with it, and the table's key refuses it a second time.
 pub data LateReading is Row { id: Int, reading: NewReading }
 
 // `decoded` and `too_short` have frames' ids.

@@ -98,7 +98,7 @@ fn is_just_after_a_second(text: Str) -> Bool {
   dropped.get(dropped.skip(0, "0")) is some(next) and next.is_digit()
 }
 
-// Oldest first. Ties go by id, which keeps a batch's frames and a frame's fields in order.
+// Oldest first. Ties go by id, which keeps a version's frames and a frame's fields in order.
 // Fails with 400 if the filter names something that a reading doesn't have.
 fn matching(filter: Filter) -> db_query.Query {
   db_query.build("readings", filter, [filters.Sort { path: ["time"] }], _ => {

@@ -1,10 +1,10 @@
 #!/usr/bin/env python3
-"""Sends the largest schema, saved search, batches and filter that the limits allow, and revokes a busy key."""
+"""Sends the largest schema, saved search, batches, filter and held frames that the limits allow, and revokes a busy key."""
 import itertools, json, time
 from concurrent.futures import ThreadPoolExecutor
 from urllib.parse import quote
 
-from service import add_sensor, call, download, frame, marker, register, running, upload
+from service import add_sensor, call, download, frame, marker, pages, register, running, upload, wait_for_decoding
 
 MAX_BODY, MAX_READINGS = 65_536, 100_000
 LONGEST_SCALE = "0.000000000000000000123456789012345678"
@@ -67,6 +67,27 @@ def check_largest_batches(admin):
     call("GET", f"/readings?filter={quote('(' * 5_000 + 'true' + ')' * 5_000)}", admin, status=400)
 
 
+def check_largest_held(admin):
+    """Holds the most frames and the most versions that a batch can, and then over a turn of the longest frames."""
+    name = "h" * 64
+    key = add_sensor(admin, name)
+    call("DELETE", f"/held/{'s' * 64}/999", admin, status=204)
+    call("POST", "/batches", key, marker(3) + frame(1, b"") + marker(1) + frame(1, bytes(63)) * 201, 413)
+    assert pages(admin, "/held") == []
+
+    longest = bytes(range(256)) * 255 + bytes(MAX_BODY - 10 - 256 * 255)
+    for _ in range(260):
+        assert upload(key, marker(3) + frame(1, longest))["held"] == 1
+    assert [item["payload"] for item in pages(admin, f"/held/{name}/3")] == [longest.hex()] * 260
+    register(admin, 3, [{"name": "first", "width": 16, "signed": False, "scale": 1}])
+    wait_for_decoding(admin)
+    assert [row[3] for row in download(admin, f"sensor={name}")] == ["1"] * 260
+
+    versions = range(1_000, 1_000 + MAX_BODY // 10)
+    assert upload(key, b"".join(marker(version) + frame(1, b"") for version in versions))["held"] == len(versions)
+    assert [item["version"] for item in pages(admin, "/held")] == list(versions)
+
+
 def check_revoking_a_busy_key(admin):
     """The uploads overlap, so there's no moment at which none holds the key."""
     key = add_sensor(admin, "stolen")
@@ -91,4 +112,5 @@ def check_revoking_a_busy_key(admin):
 with running() as (_, admin):
     check_largest_json(admin)
     check_largest_batches(admin)
+    check_largest_held(admin)
     check_revoking_a_busy_key(admin)

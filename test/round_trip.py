@@ -1,17 +1,18 @@
 #!/usr/bin/env python3
 """Sensors pack random numbers by random schemas and upload them at once. Each sensor's download has
-to hold just the numbers that it packed. The packing shares nothing with the program's decoder."""
+to hold just the numbers that it packed, including those for a version that's only registered
+afterward. The packing shares nothing with the program's decoder."""
 import operator, random
 from concurrent.futures import ThreadPoolExecutor
 from datetime import datetime, timezone
 from decimal import Context, Decimal, Inexact
 from urllib.parse import quote
 
-from service import add_sensor, download, frame, marker, register, running, upload
+from service import add_sensor, download, frame, marker, pages, register, running, upload, wait_for_decoding
 
 SCALES = ["1", "0.1", "0.0625", "250", "0.000000000000000001", "123456789.123456789", "9223372036854775807"]
 EXACT = Context(prec=100, traps=[Inexact])
-UNREGISTERED = 999
+REGISTERED_LATER = range(900, 910)
 
 
 def random_scale(rng):
@@ -45,32 +46,36 @@ def pack(rng, fields, numbers):
 
 
 def run_sensor(name, key, schemas):
-    """Uploads batches, and returns the rows that they should have stored."""
-    rng, rows = random.Random(name), []
+    """Uploads batches, and returns the rows that they should end up as, and the payloads that stay held."""
+    rng, rows, short = random.Random(name), [], []
     for _ in range(20):
-        batch, rejected, held, version = b"", [], 0, None
+        batch, rejected, held, late_rows, version = b"", [], 0, [], None
         for position in range(30):
             if rng.random() < 0.4:
-                version = rng.choice([*schemas, UNREGISTERED])
+                version = rng.choice([*schemas])
                 batch += marker(version)
             fields = schemas.get(version, schemas[0])
             numbers = [random_number(rng, field) for field in fields]
-            payload, seconds = pack(rng, fields, numbers), rng.randrange(2**32)
+            payload, seconds = pack(rng, fields, numbers), rng.choice([rng.randrange(2**32), rng.randrange(3)])
+            held += version in REGISTERED_LATER
             if version is None:
                 rejected.append({"frame": position, "reason": "no_marker"})
-            elif version == UNREGISTERED:
-                held += 1
             elif rng.random() < 0.2:
                 payload = payload[:-1]
-                rejected.append({"frame": position, "reason": "too_short"})
+                if version in REGISTERED_LATER:
+                    short.append((version, seconds, payload.hex()))
+                else:
+                    rejected.append({"frame": position, "reason": "too_short"})
             else:
                 time = datetime.fromtimestamp(seconds, timezone.utc).strftime("%Y-%m-%dT%H:%M:%S.000Z")
+                into = late_rows if version in REGISTERED_LATER else rows
                 for field, n in zip(fields, numbers):
-                    rows.append([name, field["name"], time, value_of(n, field["scale"]), str(n), str(version)])
+                    into.append([name, field["name"], time, value_of(n, field["scale"]), str(n), str(version)])
             batch += frame(seconds, payload)
         receipt = upload(key, batch)
         assert (receipt["rejected"], receipt["held"]) == (rejected, held)
-    return sorted(rows, key=lambda row: row[2])
+        rows += late_rows
+    return sorted(rows, key=lambda row: row[2]), sorted(short, key=lambda held: held[:2])
 
 
 def check_filters(admin, name, rows, rng):
@@ -85,14 +90,21 @@ def check_filters(admin, name, rows, rng):
 
 with running() as (_, admin):
     rng = random.Random(1)
-    schemas = {version: random_fields(rng) for version in [*range(20), 256, 65535]}
-    for version, fields in schemas.items():
-        register(admin, version, fields)
+    schemas = {version: random_fields(rng) for version in [*range(20), 256, 65535, *REGISTERED_LATER]}
+    for version in schemas.keys() - REGISTERED_LATER:
+        register(admin, version, schemas[version])
 
     keys = {f"sensor_{n}": add_sensor(admin, f"sensor_{n}") for n in range(12)}
     with ThreadPoolExecutor(len(keys)) as pool:
         expected = list(pool.map(lambda name: run_sensor(name, keys[name], schemas), keys))
 
-    for name, rows in zip(keys, expected):
+    for version in REGISTERED_LATER:
+        register(admin, version, schemas[version])
+    wait_for_decoding(admin)
+
+    pairs = [(item["sensor"], item["version"]) for item in pages(admin, "/held")]
+    for name, (rows, short) in zip(keys, expected):
+        listed = [(v, item["payload"]) for s, v in pairs if s == name for item in pages(admin, f"/held/{s}/{v}")]
+        assert listed == [(version, payload) for version, _, payload in short], name
         assert download(admin, f"sensor={name}") == rows, name
         check_filters(admin, name, rows, rng)

@@ -68,3 +68,20 @@ def download(token, query):
     """Returns the rows below the header."""
     text = call("GET", f"/readings.csv?{query}", token).decode("utf-8-sig")
     return list(csv.reader(io.StringIO(text)))[1:]
+
+
+def pages(token, path):
+    """Returns the items of all of a list's pages."""
+    items, after = [], ""
+    while after is not None:
+        page = json.loads(call("GET", f"{path}?after={after}", token))
+        items += page["items"]
+        after = page.get("next")
+    return items
+
+
+def wait_for_decoding(token):
+    deadline = time.monotonic() + 240
+    while any(item["waiting"] for item in pages(token, "/held")):
+        assert time.monotonic() < deadline, "frames are still waiting"
+        time.sleep(0.1)

@@ -1,0 +1,85 @@
+#!/usr/bin/env python3
+"""Has two copies of the server decode held frames, after a kill, beside uploads and during a discard."""
+import contextlib, json, os, subprocess, time
+from concurrent.futures import ThreadPoolExecutor
+
+from service import add_sensor, call, download, frame, marker, pages, register, running, upload, wait_for_decoding
+
+T = 1_800_000_000
+BITS = [{"name": f"f{n}", "width": 1, "signed": False, "scale": 1} for n in range(500)]
+BYTES = [{"name": name, "width": 8, "signed": False, "scale": 1} for name in "abc"]
+
+
+@contextlib.contextmanager
+def second_copy():
+    settings = dict(os.environ, PORT=str(int(os.environ["PORT"]) + 1))
+    with subprocess.Popen([os.environ["PROGRAM"]], env=settings) as server:
+        try:
+            yield
+            assert server.poll() is None
+        finally:
+            server.terminate()
+
+
+def has_readings(admin, sensor):
+    return json.loads(call("GET", f"/readings?sensor={sensor}&limit=1", admin))["items"] != []
+
+
+def hold_and_kill():
+    """The frames have more readings than a batch may."""
+    with running() as (server, admin):
+        batch = marker(4) + b"".join(frame(T + n, b"\xff" * 63) for n in range(300))
+        assert upload(add_sensor(admin, "north"), batch)["held"] == 300
+        register(admin, 4, BITS)
+        server.kill()
+
+
+def check_after_kill(admin):
+    wait_for_decoding(admin)
+    assert pages(admin, "/held") == []
+    rows = download(admin, "sensor=north")
+    assert [(row[1], row[3]) for row in rows] == [(field["name"], "1") for field in BITS] * 300
+    assert len({(row[1], row[2]) for row in rows}) == 150_000
+
+
+def check_registering_during_uploads(admin):
+    key = add_sensor(admin, "south")
+    with ThreadPoolExecutor(4) as pool:
+        uploads = [pool.submit(upload, key, marker(2) + frame(T + n, b"\xbf\xed\x4a")) for n in range(200)]
+        uploads[20].result()
+        register(admin, 2, BYTES)
+        assert {(done.result()["held"], done.result()["readings"]) for done in uploads} <= {(1, 0), (0, 3)}
+    wait_for_decoding(admin)
+    assert pages(admin, "/held") == []
+    rows = download(admin, "sensor=south")
+    assert [row[3] for row in rows] == ["191", "237", "74"] * 200
+    assert len({(row[1], row[2]) for row in rows}) == 600
+
+
+def check_discarding_a_long_backlog(admin):
+    """The backlog has 23 million readings, so both copies are still at work when it's discarded."""
+    key = add_sensor(admin, "stolen")
+    for _ in range(50):
+        assert upload(key, marker(5) + frame(T, bytes(63)) * 936)["held"] == 936
+    register(admin, 5, BITS)
+    while not has_readings(admin, "stolen"):
+        time.sleep(0.05)
+
+    with ThreadPoolExecutor(4) as pool:
+        receipts = pool.map(lambda n: upload(key, marker(2) + frame(T + 1, bytes(3))), range(4))
+        assert [receipt["readings"] for receipt in receipts] == [3] * 4
+    assert pages(admin, "/held")[0]["waiting"] > 0
+
+    call("DELETE", "/held/stolen/5", admin, status=204)
+    decoded = [row[1] for row in download(admin, "sensor=stolen&filter=version%3D5")]
+    assert decoded == [field["name"] for field in BITS] * (len(decoded) // 500), "each frame is whole"
+    time.sleep(2)
+    assert pages(admin, "/held") == []
+    assert len(download(admin, "sensor=stolen&filter=version%3D5")) == len(decoded)
+
+
+hold_and_kill()
+with second_copy(), running() as (_, admin):
+    check_after_kill(admin)
+    check_registering_during_uploads(admin)
+    check_discarding_a_long_backlog(admin)
