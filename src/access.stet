@@ -104,9 +104,7 @@ pub fn held_from(sensor: Sensor) -> sql.Writable<HeldFrames, sql.Everyone> {
 
 pub fn held_for(_: Engineer) -> sql.Writable<HeldFrames, sql.Everyone> { HeldFrames.rows() }
 
-pub fn waiting_for(version: Int) -> sql.Writable<HeldFrames, sql.Everyone> {
-  HeldFrames.rows().where("version = {version} and not too_short")
-}
+pub fn held_to_decode() -> sql.Writable<HeldFrames, sql.Everyone> { HeldFrames.rows() }
 
 pub type Searches {}
 

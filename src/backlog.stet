@@ -70,26 +70,29 @@ fn decode_some(edit tx: Tx, version: Version) -> Int {
   changes = Changes.of(frames, late_rows.decode(frames, version, schemas))
   added = tx.insert_all(access.late_readings(version), changes.readings)
   if added != changes.readings.size { panic("the database adds every row") }
-  release(edit tx, version, changes.decoded)
-  mark_too_short(edit tx, version, changes.too_short)
+  release(edit tx, changes.decoded)
+  mark_too_short(edit tx, changes.too_short)
   frames.size
 }
 
 fn lock_waiting(edit tx: Tx, version: Version, most: Int) -> List<Waiting> {
   tx.all<Waiting>("""
-    select id, sensor, unix_seconds, payload from {access.waiting_for(version)}
+    select id, sensor, unix_seconds, payload from {access.held_to_decode()}
+    where version = {version} and not too_short
     order by unix_seconds, id limit {most} for update skip locked
     """)
 }
 
-fn release(edit tx: Tx, version: Version, ids: [Int]) {
-  removed = tx.execute_and_count("delete from {access.waiting_for(version)} where id = any({ids})")
+// This and the next go by id alone. Given the version too, Postgres may guess that it has few
+// frames, and read them all.
+fn release(edit tx: Tx, ids: [Int]) {
+  removed = tx.execute_and_count("delete from {access.held_to_decode()} where id = any({ids})")
   if removed != ids.size { panic("the frames are locked") }
 }
 
-fn mark_too_short(edit tx: Tx, version: Version, ids: [Int]) {
+fn mark_too_short(edit tx: Tx, ids: [Int]) {
   marked = tx.execute_and_count(
-    "update {access.waiting_for(version)} set too_short = true where id = any({ids})"
+    "update {access.held_to_decode()} set too_short = true where id = any({ids})"
   )
   if marked != ids.size { panic("the frames are locked") }
 }

@@ -25,7 +25,7 @@ import ./versions
 // Only an upload and the backlog write readings or held frames, so their claims cover every row
 // that's stored. The only other way for a frame to go is an engineer's discard.
 claim never uses access.late_readings except [backlog.decode_some]
-claim never uses access.waiting_for except [backlog.decode_some]
+claim never uses access.held_to_decode except [backlog.decode_some]
 claim never uses access.held_for except [held.delete_frames]
 claim never uses access.readings_from except [uploads.store_batch]
 claim never uses access.held_from except [uploads.store_batch]
