@@ -1,10 +1,12 @@
 // Decodes the held frames whose version has been registered. Each copy of the server looks for them
 // in the table itself, so no crash, and no upload that overlaps a registration, can leave one
 // behind.
+import sql
 import tasks
 import server/db { Tx }
 import server/http
 import ./access { Readings }
+import ./batch { Record }
 import ./late_rows { Changes, LateReading, Waiting }
 import ./schema { Version }
 import ./versions
@@ -63,6 +65,63 @@ const frames_per_turn = 250
 
 // Returns how many frames stopped waiting.
 fn decode_some(edit tx: Tx, version: Version) -> Int {
+  // What's decoded is the frames that were locked, with their version as an upload would load it.
+  claim before late_rows.decode(frames, used, schemas) {
+    used == version
+      and any lock_waiting(_, locked, _) returned found { locked == version and found == frames }
+      and any versions.named_in(_, asked) returned found {
+        asked == [Record.marker(version)] and identical(found, schemas)
+      }
+  }
+
+  // The database is sent the readings of the whole frames, each as its own sensor's, and no others.
+  claim before Tx.insert_all<Readings, sql.Everyone, LateReading>(_, _, items, _) {
+    any late_rows.decode(frames, _, _) returned outcomes {
+      late_rows.are_rows_of(items, frames, outcomes)
+    }
+  }
+
+  // Just those frames stop being held, and only once the database has taken their readings.
+  claim before release(_, ids) {
+    Tx.insert_all returned _ and any late_rows.decode(frames, _, _) returned outcomes {
+      late_rows.are_decoded(ids, frames, outcomes)
+    }
+  }
+
+  // A frame is marked just when it's too short.
+  claim before mark_too_short(_, ids) {
+    any late_rows.decode(frames, _, _) returned outcomes {
+      late_rows.are_too_short(ids, frames, outcomes)
+    }
+  }
+
+  // It only succeeds if all of that was done, with one insert. Nothing else is sent to the
+  // database.
+  claim if succeeds {
+    late_rows.decode.calls.size == 1
+      and Tx.insert_all.calls.size == 1
+      and Tx.insert_all never failed
+      and release returned _
+      and mark_too_short returned _
+  }
+
+  claim never uses db.Db except [
+    versions.named_in,
+    lock_waiting,
+    Tx.insert_all,
+    release,
+    mark_too_short,
+  ]
+
+  // No frame's contents can make it fail, so a short one doesn't cost the others their readings.
+  claim if fails {
+    versions.named_in failed _
+      or lock_waiting failed _
+      or Tx.insert_all failed _
+      or release failed _
+      or mark_too_short failed _
+  }
+
   schemas = versions.named_in(edit tx, [:marker(version)])
   fields = schemas.get(version) else panic("a version is never removed")
   frames =

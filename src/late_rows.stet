@@ -12,7 +12,11 @@ import ./schema { Version }
 pub data Waiting is Row { id: Int, sensor: Text, unix_seconds: u32, payload: List<u8> }
   where payload.size <= 65_535
 
-pub fn Waiting.frame(self) -> Frame { Frame { unix_seconds: @unix_seconds, payload: @payload } }
+pub fn Waiting.frame(self) -> Frame {
+  claim result.unix_seconds == @unix_seconds and result.payload == @payload
+
+  Frame { unix_seconds: @unix_seconds, payload: @payload }
+}
 
 // A reading's id is its frame's plus its field's position. So it sorts among the readings that
 // were uploaded with it, and the table's key refuses it a second time.
@@ -33,12 +37,14 @@ pub fn decode(frames: [Waiting], version: Version, schemas: Schemas) -> List<Out
 pub fn Changes.of(frames: [Waiting], outcomes: [Outcome]) -> Changes {
   proved require frames.size == outcomes.size
   claim are_rows_of(result.readings, frames, outcomes)
-  claim are_ids_of(result.decoded, result.too_short, frames, outcomes)
+  claim are_decoded(result.decoded, frames, outcomes)
+  claim are_too_short(result.too_short, frames, outcomes)
 
   var readings = List<LateReading>(), decoded = List<Int>(), too_short = List<Int>()
   for at, waiting in frames {
     invariant are_rows_of(readings, frames[..at], outcomes[..at])
-    invariant are_ids_of(decoded, too_short, frames[..at], outcomes[..at])
+    invariant are_decoded(decoded, frames[..at], outcomes[..at])
+    invariant are_too_short(too_short, frames[..at], outcomes[..at])
 
     if outcomes[at] is :decoded(frame) {
       readings.append(of_frame(waiting, frame))
@@ -81,21 +87,19 @@ spec fn are_rows_of_frame(rows: [LateReading], waiting: Waiting, frame: DecodedF
     and every at, row in rows { row.id == waiting.id + at }
 }
 
-// Each list has the ids of just the frames with that outcome, in order.
-pub spec fn are_ids_of(
-  decoded: [Int],
-  too_short: [Int],
-  frames: [Waiting],
-  outcomes: [Outcome],
-) -> Bool {
-  last = outcomes.last() else return decoded.size == 0 and too_short.size == 0 and frames.size == 0
+// The ids of just the frames that were decoded, in order.
+pub spec fn are_decoded(ids: [Int], frames: [Waiting], outcomes: [Outcome]) -> Bool {
+  last = outcomes.last() else return ids.size == 0 and frames.size == 0
   waiting = frames.last() else return false
   (earlier_frames, earlier) = (frames[..frames.size - 1], outcomes[..outcomes.size - 1])
-  match last {
-    :decoded(_) => decoded.last() == some(waiting.id)
-      and are_ids_of(decoded[..decoded.size - 1], too_short, earlier_frames, earlier)
-    :rejected(:too_short) => too_short.last() == some(waiting.id)
-      and are_ids_of(decoded, too_short[..too_short.size - 1], earlier_frames, earlier)
-    else => are_ids_of(decoded, too_short, earlier_frames, earlier)
-  }
+  if last is not :decoded(_) { return are_decoded(ids, earlier_frames, earlier) }
+  ids.last() == some(waiting.id) and are_decoded(ids[..ids.size - 1], earlier_frames, earlier)
+}
+
+pub spec fn are_too_short(ids: [Int], frames: [Waiting], outcomes: [Outcome]) -> Bool {
+  last = outcomes.last() else return ids.size == 0 and frames.size == 0
+  waiting = frames.last() else return false
+  (earlier_frames, earlier) = (frames[..frames.size - 1], outcomes[..outcomes.size - 1])
+  if last is not :rejected(:too_short) { return are_too_short(ids, earlier_frames, earlier) }
+  ids.last() == some(waiting.id) and are_too_short(ids[..ids.size - 1], earlier_frames, earlier)
 }
