@@ -23,9 +23,10 @@ None.
 - Spare bits and bytes after a frame's last field are ignored, so a sensor that names a version with too few fields goes unnoticed.
 - A frame whose version isn't registered is held, and isn't listed as rejected. Frames that are rejected, as `no_marker` or `too_short`, aren't kept.
 - Held frames don't count toward a batch's 100,000 readings, then or later, and don't expire. Decoding them doesn't count toward a sensor's four uploads.
-- Decoding begins within a few seconds of a registration, whose reply doesn't wait for it. Versions take turns, so one's backlog doesn't hold up another's. A held frame that proves too short stays held, marked as that.
+- Decoding begins within a few seconds of a registration, whose reply doesn't wait for it. Versions take turns, of 250 frames or about 2,500 readings at most, so one's backlog doesn't hold up another's. A held frame that proves too short stays held, marked as that.
+- `GET /held` counts each frame on its page, and has 30 s for that, which is enough for some tens of millions. A discard has 30 minutes. A later page of a pair's frames may be empty, and only gets 404 if the pair has none left.
 - Readings of one sensor, version and time are in the order in which their frames were uploaded. So a held frame's come before those of a later upload, even if that was decoded first. Among one batch's readings of the same time, those of its held frames come last.
-- A discard takes all of a pair's frames or none, and frames that arrive later are held as usual. If their version is registered, some may be decoded before the discard reaches them. A repeat of one of the same engineer's idempotency keys of the last day gets 204 and discards nothing more.
+- A discard takes all of a pair's frames or none, and frames that arrive later are held as usual. If their version is being decoded, the discard waits for the turns that are under way, and the version's other frames then wait until it ends. A repeat of one of the same engineer's idempotency keys of the last day gets 204 and discards nothing more.
 - There's no quota on what a sensor stores or has held, since a backlog has to get through. The remedy for a stolen key is to revoke it, and to discard its held frames.
 - A version is 0 to 65,535, and has 1 to 500 fields, whose names differ and have 1 to 64 characters.
 - A scale with 19 digits is accepted if they're at most 9223372036854775807. One with more, with over 36 places or with an exponent of over three digits gets 400. A filter compares all of a value's places.

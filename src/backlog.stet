@@ -5,6 +5,7 @@ import sql
 import tasks
 import server/db { Tx }
 import server/http
+import server/row
 import ./access { Readings }
 import ./batch { Record }
 import ./late_rows { Changes, LateReading, Waiting }
@@ -60,7 +61,7 @@ fn ready_versions() -> List<Version> {
 fn take_turn(version: Version) -> Int { db.read_committed(tx => decode_some(edit tx, version)) }
 
 // A turn holds its core and its frames' locks, and a payload may have 64 KiB.
-const readings_per_turn = 10_000
+const readings_per_turn = 2_500
 const frames_per_turn = 250
 
 // Returns how many frames stopped waiting.
@@ -134,7 +135,19 @@ fn decode_some(edit tx: Tx, version: Version) -> Int {
   frames.size
 }
 
+// Each version has an advisory lock, which its turns share.
+const lock_class: Sql = "hashtext(current_schema() || '.held_frame')"
+
+// Waits for this version's turns that are under way, and stops others until the transaction ends.
+pub fn pause(edit tx: Tx, version: Version) {
+  _ = tx.execute_and_count("select pg_advisory_xact_lock({lock_class}, {version}::int)")
+}
+
+// Returns no frames while the version is paused.
 fn lock_waiting(edit tx: Tx, version: Version, most: Int) -> List<Waiting> {
+  may_begin =
+    tx.execute_one<Bool>("select pg_try_advisory_xact_lock_shared({lock_class}, {version}::int)")
+  if not row.required(may_begin) { return [] }
   tx.all<Waiting>("""
     select id, sensor, unix_seconds, payload from {access.held_to_decode()}
     where version = {version} and not too_short

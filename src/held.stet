@@ -9,6 +9,7 @@ import server/http { Request, Response, SignedIn }
 import server/repeats
 import server/verbs { Verbs }
 import ./access { Engineer, Paging }
+import ./backlog
 import ./schema { Version }
 import ./sensors
 
@@ -100,6 +101,8 @@ fn idempotency_key(request: Request, engineer: Engineer) -> repeats.Key? {
 
 // Returns how many there were.
 fn delete_frames(engineer: Engineer, edit tx: Tx, sensor: Str, version: Version) -> Int {
+  // Otherwise other copies could keep ahead of the delete, and go on decoding the unwanted frames.
+  backlog.pause(edit tx, version)
   deleted = tx.execute_and_count(
     "delete from {access.held_for(engineer)} where sensor = {sensor} and version = {version}"
   )

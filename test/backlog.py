@@ -8,6 +8,7 @@ from service import add_sensor, call, download, frame, marker, pages, register, 
 T = 1_800_000_000
 BITS = [{"name": f"f{n}", "width": 1, "signed": False, "scale": 1} for n in range(500)]
 BYTES = [{"name": name, "width": 8, "signed": False, "scale": 1} for name in "abc"]
+PSQL = ["psql", "--no-psqlrc", "--quiet", "--tuples-only", "--no-align", os.environ["DATABASE_URL"]]
 
 
 @contextlib.contextmanager
@@ -19,6 +20,20 @@ def second_copy():
             assert server.poll() is None
         finally:
             server.terminate()
+
+
+def count(rows):
+    return int(subprocess.check_output([*PSQL, "--command", f"select count(*) from {rows}"]))
+
+
+@contextlib.contextmanager
+def holding_up_discards():
+    """Locks the newest held frame. Yields a function that says whether anyone is waiting for it."""
+    with subprocess.Popen(PSQL, stdin=subprocess.PIPE, stdout=subprocess.PIPE, text=True) as session:
+        lock = "begin; select pg_backend_pid() from held_frame order by id desc limit 1 for update;"
+        print(lock, file=session.stdin, flush=True)
+        pid = int(session.stdout.readline())
+        yield lambda: count(f"pg_stat_activity where {pid} = any(pg_blocking_pids(pid))") > 0
 
 
 def has_readings(admin, sensor):
@@ -70,12 +85,25 @@ def check_discarding_a_long_backlog(admin):
         assert [receipt["readings"] for receipt in receipts] == [3] * 4
     assert pages(admin, "/held")[0]["waiting"] > 0
 
-    call("DELETE", "/held/stolen/5", admin, status=204)
+    with ThreadPoolExecutor(1) as pool, holding_up_discards() as is_held_up:
+        discard = pool.submit(call, "DELETE", "/held/stolen/5", admin, status=204)
+        while not is_held_up():
+            assert not discard.done(), discard.result()
+            time.sleep(0.05)
+
+        # The discard doesn't lock this frame, so a turn would mark it as too short.
+        before = count("reading where version = 5")
+        add = "insert into held_frame (sensor, version, unix_seconds, payload) values ('south', 5, 0, '')"
+        subprocess.check_call([*PSQL, "--command", add])
+        time.sleep(2)
+        assert count("held_frame where too_short") == 0, "the version is paused"
+
+    discard.result()
+    wait_for_decoding(admin)
+    assert [(item["sensor"], item["too_short"]) for item in pages(admin, "/held")] == [("south", 1)]
     decoded = [row[1] for row in download(admin, "sensor=stolen&filter=version%3D5")]
     assert decoded == [field["name"] for field in BITS] * (len(decoded) // 500), "each frame is whole"
-    time.sleep(2)
-    assert pages(admin, "/held") == []
-    assert len(download(admin, "sensor=stolen&filter=version%3D5")) == len(decoded)
+    assert len(decoded) == before
 
 
 hold_and_kill()
