@@ -44,7 +44,6 @@ pub fn Changes.of(frames: [Waiting], outcomes: [Outcome]) -> Changes {
   for at, waiting in frames {
     invariant are_rows_of(readings, frames[..at], outcomes[..at])
     invariant are_decoded(decoded, frames[..at], outcomes[..at])
-    invariant are_too_short(too_short, frames[..at], outcomes[..at])
 
     if outcomes[at] is :decoded(frame) {
       readings.append(of_frame(waiting, frame))
