@@ -177,13 +177,12 @@ test "decoding goes on at once after a kill or a long outage" {
   })
 }
 
-test "whatever fails, each held frame is decoded once, or is still held" {
-  set_time_limit(5m)
+fn check_decoding_with_faults(replay: Str) {
   with_server(() => {
     (admin, north, _) = start_holding()
     expect send(north, mixed_batch()).status() == 200
     register_late(admin)
-    simulate(() => wait(1.5s))
+    simulate(replay: replay, () => wait(1.5s))
     state = test_db.rows("select (select count(*) from reading) || ' ' || count(*) from held_frame")
     expect state == [["2 3"]] or state == [["8 1"]]
 
@@ -192,4 +191,15 @@ test "whatever fails, each held frame is decoded once, or is still held" {
     expect values_found(admin, "") == mixed_values
     expect held_frames(admin, "north/2") == ["bfec too short"]
   })
+}
+
+test "whatever fails, each held frame is decoded once, or is still held" {
+  set_time_limit(5m)
+  check_decoding_with_faults(replay: "")
+}
+
+test "the server starts again after a power loss, even if its connections are reset meanwhile" {
+  check_decoding_with_faults(
+    "random_fault(step, 1), random_fault(step, 8), random_fault(step, 9), order(4083677472), dice(215613)"
+  )
 }

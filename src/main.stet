@@ -1,6 +1,7 @@
 // Decodes sensors' bit-packed frames into readings, which it keeps in Postgres. Any number of
 // copies can share the database. NOTES.md lists the rules that must always hold.
 
+import backoff
 import cores
 import settings
 import system
@@ -44,6 +45,10 @@ fn add_routes(edit router: http.Router<Text>) {
   router.health("/healthz", () => true)
 }
 
+fn add_admin() {
+  members.add_admin_from_env("ADMIN_NAME", "ADMIN_PASSWORD", access.accounts, role: Int(Role.admin))
+}
+
 // DATABASE_URL names the database, and HOSTS lists the names that the server answers to. ADMIN_NAME
 // and ADMIN_PASSWORD add the first admin.
 pub fn main() {
@@ -60,12 +65,8 @@ pub fn main() {
   var opened = db.open_from_settings(db.all_serializable())
   opened.migrate<database.Migrations>()
   with Db = opened, session.Sessions = session_sql.in_db() {
-    members.add_admin_from_env(
-      "ADMIN_NAME",
-      "ADMIN_PASSWORD",
-      access.accounts,
-      role: Int(Role.admin),
-    )
+    // It's safe to repeat, and a connection that's lost here shouldn't stop a restart.
+    backoff.retry(add_admin, should_retry: e => e.status >= 500)
     cores.each(config.core_count(port), _ => {
       http.serve(host, port, http_config, access.sign_in, http.json_errors, add_routes)
     })
