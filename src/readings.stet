@@ -13,12 +13,16 @@ import server/http { Request, SignedIn }
 import server/owned
 import server/sheets
 import server/verbs { Verbs }
-import ./access
+import ./access { Readings }
+import ./pivot { Pivot }
+import ./schema { Version }
 import ./searches
+import ./versions
 
 pub fn add_routes(edit router: http.Router<Text>) {
   router.read("GET /readings", list)
   router.stream("GET /readings.csv", download)
+  router.stream("GET /schemas/:version/readings.csv", download_by_field)
 }
 
 // The numbers are sent as text, since many JSON readers would round those of over 15 digits.
@@ -59,7 +63,7 @@ fn check_parameters(request: Request, others: [Text] = []) {
   }
 }
 
-fn Search.query(self, person: SignedIn<Text>) -> db_query.Query {
+fn Search.as_filter(self, person: SignedIn<Text>) -> Filter {
   var all = List<Filter>()
   if @sensor is some(name) { all.push(filters.compare("sensor", :equal, :text(name))) }
   if @field is some(name) { all.push(filters.compare("field", :equal, :text(name))) }
@@ -67,7 +71,7 @@ fn Search.query(self, person: SignedIn<Text>) -> db_query.Query {
   if @to is some(end) { all.push(before(end)) }
   if @filter is some(text) { all.push(parse_filter(text)) }
   if @saved is some(id) { all.push(searches.filter_of(person, id)) }
-  matching(:all_of(all))
+  :all_of(all)
 }
 
 // A Moment has whole microseconds, so a bound's may be a little earlier than the bound.
@@ -100,10 +104,23 @@ fn is_just_after_a_second(text: Str) -> Bool {
 
 // Oldest first. Ties go by id, which keeps a version's frames and a frame's fields in order.
 // Fails with 400 if the filter names something that a reading doesn't have.
-fn matching(filter: Filter) -> db_query.Query {
-  db_query.build("readings", filter, [filters.Sort { path: ["time"] }], _ => {
+fn matching(filter: Filter) -> db_query.Query { query_of(access.readings(), filter, ["time"]) }
+
+// The same for one version, except that each sensor's readings of a time are together.
+fn matching_in(version: Version, filter: Filter) -> db_query.Query {
+  query_of(access.readings().where("version = {version}"), filter, ["time", "sensor"])
+}
+
+const max_comparisons = 499
+
+fn query_of(rows: sql.Rows<Readings>, filter: Filter, order: [Text]) -> db_query.Query {
+  sort = order.map(name => filters.Sort { path: [name] })
+
+  // The library counts sort keys as terms, and every route has to take the same filters.
+  limits = db_query.Limits { max_terms: max_comparisons + sort.size }
+  db_query.build("readings", filter, sort, limits: limits, _ => {
     db_query.table(
-      access.readings(),
+      rows,
       fields: [
         db_query.column("id", :int),
         db_query.column("sensor", :text),
@@ -128,30 +145,69 @@ fn list(
   paging: owned.Wanted<1000>,
 ) -> Page<Reading> {
   check_parameters(request, others: ["after", "limit"])
-  search.query(person).page<Reading>(paging.page())
+  matching(search.as_filter(person)).page<Reading>(paging.page())
+}
+
+fn download(person: SignedIn<Text>, edit out: http.Stream, request: Request, search: Search) {
+  check_parameters(request)
+  query = matching(search.as_filter(person))
+  send_csv(edit out, "readings.csv", to => {
+    var sheet = csv.Writer.for_people(',')
+    sheet.write_row(["sensor", "field", "time", "value", "raw", "version"])
+    each_page<Reading>(query, page => {
+      for reading in page.items { reading.write_to(edit sheet) }
+      to.add(sheet.take_text())
+    })
+  })
+}
+
+fn download_by_field(
+  person: SignedIn<Text>,
+  edit out: http.Stream,
+  request: Request,
+  version: Version,
+  search: Search,
+) {
+  check_parameters(request)
+  query = matching_in(version, search.as_filter(person))
+  var table = Pivot(versions.field_names(version))
+  send_csv(edit out, "readings-{version}.csv", to => {
+    var sheet = csv.Writer.for_people(',')
+    header = table.header()
+    sheet.write_row_with_nulls(header, nulls: [], kinds: header.map(name => format_of(name)))
+    to.add(sheet.take_text())
+    each_page<pivot.Reading>(query, page => {
+      for row in table.add_page(page.items, is_last: page.next is none) {
+        cells = table.cells(row)
+        sheet.write_row_with_nulls(cells, nulls: [], kinds: [format_of(cells[0])])
+
+        // A page may fill millions of cells, and a stream's CPU limit starts again as it sends.
+        to.add(sheet.take_text())
+      }
+    })
+  })
+}
+
+// A failure partway breaks the response off, so it can't pass for a whole file.
+fn send_csv(edit out: http.Stream, name: Str, fill: fn(edit http.BodyWriter) fails error.Error) {
+  out.send_with(http.bytes(200, sheets.content_type, []).as_attachment(name), to => {
+    to.add("\u{feff}")  // Without this mark, Excel garbles names that aren't ASCII.
+    fill(edit to)
+  })
 }
 
 const rows_per_query = 5_000
 
-// This has no limit on its size. It sends a page at a time, so a slow client holds no connection to
-// the database. A failure partway breaks the response off, so it can't pass for a whole file.
-fn download(person: SignedIn<Text>, edit out: http.Stream, request: Request, search: Search) {
-  check_parameters(request)
-  query = search.query(person)
-  out.send_with(http.bytes(200, sheets.content_type, []).as_attachment("readings.csv"), to => {
-    to.add("\u{feff}")  // Without this mark, Excel garbles names that aren't ASCII.
-    var sheet = csv.Writer.for_people(',')
-    sheet.write_row(["sensor", "field", "time", "value", "raw", "version"])
-
-    var wanted = db.PageRequest { limit: rows_per_query }
-    loop {
-      page = tasks.limit_waits(30s, () => query.page<Reading>(wanted))
-      for reading in page.items { reading.write_to(edit sheet) }
-      to.add(sheet.take_text())
-      if page.next is none { break }
-      wanted.after = page.next
-    }
-  })
+// A download has no limit on its size. It's sent a page at a time, so a slow client holds no
+// connection to the database.
+fn each_page<R: Row>(query: db_query.Query, send: fn(Page<R>) fails error.Error) {
+  var wanted = db.PageRequest { limit: rows_per_query }
+  loop {
+    page = tasks.limit_waits(30s, () => query.page<R>(wanted))
+    send(page)
+    if page.next is none { return }
+    wanted.after = page.next
+  }
 }
 
 fn Reading.write_to(self, edit sheet: csv.Writer) {

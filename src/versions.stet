@@ -54,8 +54,15 @@ fn list(_: SignedIn<Text>, paging: Paging) -> Page<Registration> {
   Page { items: page.items.map(Stored.shown), next: page.next }
 }
 
-fn show(_: SignedIn<Text>, version: Version) -> Registration {
-  error.found(db.one<Stored>("select * from {access.versions()} where version = {version}")).shown()
+fn show(_: SignedIn<Text>, version: Version) -> Registration { load(version).shown() }
+
+// Fails with 404 unless the version is registered.
+pub fn field_names(version: Version) -> List<Text> {
+  load(version).fields.value.map(field => field.name)
+}
+
+fn load(version: Version) -> Stored {
+  error.found(db.one<Stored>("select * from {access.versions()} where version = {version}"))
 }
 
 // The core's other requests wait while a query's versions are parsed.
