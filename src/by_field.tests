@@ -84,8 +84,10 @@ test "a slip, a sensor, a stranger and an unregistered version are refused" {
       expect refusal.status() == 400 and refusal.text_at("field") == name
     }
 
-    expect admin.get("/schemas/2/readings.csv?version=1").status() == 400
-    expect admin.get("/schemas/2/readings.csv?filter=colour").status() == 400
+    for query in ["version=1", "after=", "filter=colour", "from=yesterday", "sensor=%00"] {
+      expect admin.get("/schemas/2/readings.csv?{query}").status() == 400
+    }
+
     expect north.get("/schemas/2/readings.csv").status() == 401
     expect anonymous().get("/schemas/2/readings.csv").status() == 401
     for version in ["9", "65536", "two"] {

@@ -86,5 +86,17 @@ pub Migrations is db.Schema {
           where not too_short
         """,
     ),
+
+    // Without this, each page of a download by field reads other versions' readings, and sorts all
+    // those that share its time. The cast keeps a search from using it, since that has another
+    // order. Postgres knows nothing of the cast's values until it has analyzed the table.
+    db.step(
+      "index_reading_by_version",
+      """
+        create index concurrently if not exists reading_by_version
+        on reading ((version::bigint), time, sensor, id)
+        """,
+    ),
+    db.step("analyze_reading", "analyze reading").ignorable(),
   ]
 }

@@ -13,7 +13,7 @@ import server/http { Request, SignedIn }
 import server/owned
 import server/sheets
 import server/verbs { Verbs }
-import ./access { Readings }
+import ./access
 import ./pivot { Pivot }
 import ./schema { Version }
 import ./searches
@@ -63,7 +63,7 @@ fn check_parameters(request: Request, others: [Text] = []) {
   }
 }
 
-fn Search.as_filter(self, person: SignedIn<Text>) -> Filter {
+fn Search.query(self, person: SignedIn<Text>) -> db_query.Query {
   var all = List<Filter>()
   if @sensor is some(name) { all.push(filters.compare("sensor", :equal, :text(name))) }
   if @field is some(name) { all.push(filters.compare("field", :equal, :text(name))) }
@@ -71,7 +71,7 @@ fn Search.as_filter(self, person: SignedIn<Text>) -> Filter {
   if @to is some(end) { all.push(before(end)) }
   if @filter is some(text) { all.push(parse_filter(text)) }
   if @saved is some(id) { all.push(searches.filter_of(person, id)) }
-  :all_of(all)
+  matching(:all_of(all))
 }
 
 // A Moment has whole microseconds, so a bound's may be a little earlier than the bound.
@@ -104,23 +104,10 @@ fn is_just_after_a_second(text: Str) -> Bool {
 
 // Oldest first. Ties go by id, which keeps a version's frames and a frame's fields in order.
 // Fails with 400 if the filter names something that a reading doesn't have.
-fn matching(filter: Filter) -> db_query.Query { query_of(access.readings(), filter, ["time"]) }
-
-// The same for one version, except that each sensor's readings of a time are together.
-fn matching_in(version: Version, filter: Filter) -> db_query.Query {
-  query_of(access.readings().where("version = {version}"), filter, ["time", "sensor"])
-}
-
-const max_comparisons = 499
-
-fn query_of(rows: sql.Rows<Readings>, filter: Filter, order: [Text]) -> db_query.Query {
-  sort = order.map(name => filters.Sort { path: [name] })
-
-  // The library counts sort keys as terms, and every route has to take the same filters.
-  limits = db_query.Limits { max_terms: max_comparisons + sort.size }
-  db_query.build("readings", filter, sort, limits: limits, _ => {
+fn matching(filter: Filter) -> db_query.Query {
+  db_query.build("readings", filter, [filters.Sort { path: ["time"] }], _ => {
     db_query.table(
-      rows,
+      access.readings(),
       fields: [
         db_query.column("id", :int),
         db_query.column("sensor", :text),
@@ -145,21 +132,26 @@ fn list(
   paging: owned.Wanted<1000>,
 ) -> Page<Reading> {
   check_parameters(request, others: ["after", "limit"])
-  matching(search.as_filter(person)).page<Reading>(paging.page())
+  search.query(person).page<Reading>(paging.page())
 }
 
 fn download(person: SignedIn<Text>, edit out: http.Stream, request: Request, search: Search) {
   check_parameters(request)
-  query = matching(search.as_filter(person))
+  query = search.query(person)
   send_csv(edit out, "readings.csv", to => {
     var sheet = csv.Writer.for_people(',')
     sheet.write_row(["sensor", "field", "time", "value", "raw", "version"])
-    each_page<Reading>(query, page => {
-      for reading in page.items { reading.write_to(edit sheet) }
-      to.add(sheet.take_text())
-    })
+    each_page(
+      wanted => query.page<Reading>(wanted),
+      page => {
+        for reading in page.items { reading.write_to(edit sheet) }
+        to.add(sheet.take_text())
+      },
+    )
   })
 }
+
+data Found is Row { id: Int, version: Int, reading: pivot.Reading }
 
 fn download_by_field(
   person: SignedIn<Text>,
@@ -169,22 +161,30 @@ fn download_by_field(
   search: Search,
 ) {
   check_parameters(request)
-  query = matching_in(version, search.as_filter(person))
+
+  // The cast is what lets Postgres use the index reading_by_version.
+  found = search.query(person).rows<Found>().where("version::bigint = {version}")
   var table = Pivot(versions.field_names(version))
   send_csv(edit out, "readings-{version}.csv", to => {
     var sheet = csv.Writer.for_people(',')
     header = table.header()
     sheet.write_row_with_nulls(header, nulls: [], kinds: header.map(name => format_of(name)))
     to.add(sheet.take_text())
-    each_page<pivot.Reading>(query, page => {
-      for row in table.add_page(page.items, is_last: page.next is none) {
-        cells = table.cells(row)
-        sheet.write_row_with_nulls(cells, nulls: [], kinds: [format_of(cells[0])])
 
-        // A page may fill millions of cells, and a stream's CPU limit starts again as it sends.
-        to.add(sheet.take_text())
-      }
-    })
+    // A Query's own pages can't seek to a sensor's name, so they'd read all of a time's readings.
+    each_page(
+      wanted => db.page<Found>(found, "time, sensor, id", wanted),
+      page => {
+        readings = page.items.map(item => item.reading)
+        for row in table.add_page(readings, is_last: page.next is none) {
+          cells = table.cells(row)
+          sheet.write_row_with_nulls(cells, nulls: [], kinds: [format_of(cells[0])])
+
+          // A page may fill millions of cells, and a stream's CPU limit starts again as it sends.
+          to.add(sheet.take_text())
+        }
+      },
+    )
   })
 }
 
@@ -200,10 +200,13 @@ const rows_per_query = 5_000
 
 // A download has no limit on its size. It's sent a page at a time, so a slow client holds no
 // connection to the database.
-fn each_page<R: Row>(query: db_query.Query, send: fn(Page<R>) fails error.Error) {
+fn each_page<R>(
+  load: fn(db.PageRequest) -> Page<R> fails error.Error,
+  send: fn(Page<R>) fails error.Error,
+) {
   var wanted = db.PageRequest { limit: rows_per_query }
   loop {
-    page = tasks.limit_waits(30s, () => query.page<R>(wanted))
+    page = tasks.limit_waits(30s, () => load(wanted))
     send(page)
     if page.next is none { return }
     wanted.after = page.next
