@@ -279,15 +279,17 @@ fn upload_two_pages() -> TestClient {
   admin
 }
 
+const downloads: List<Text> = ["/readings.csv", "/schemas/1/readings.csv"]
+
 type Trouble = nothing | database_down | database_stalls | server_killed
 
 test "a download that fails after its first page is broken off" {
   (finished, broken) = (1000, 1006)
-  trouble = each(Trouble.all)
+  (path, trouble) = (each(downloads), each(Trouble.all))
   with_server(() => {
     admin = upload_two_pages()
     set_peer("sql", :slow(1s))
-    download = admin.stream("/readings.csv")
+    download = admin.stream(path)
     expect download.response.status() == 200
     match trouble {
       :nothing => {}
@@ -300,12 +302,21 @@ test "a download that fails after its first page is broken off" {
   })
 }
 
-test "whatever fails, a download that ends well is whole" {
-  set_time_limit(5m)
+fn check_whole_under_faults(path: Str) {
   with_server(() => {
     admin = upload_two_pages()
-    reply = simulate(() => admin.get("/readings.csv"))
+    reply = simulate(() => admin.get(path))
     if reply.end is :status(200) { expect sheet_of(reply).size == 1 + rows_per_query + 1 }
-    expect becomes_true(5m, () => admin.get("/readings.csv").end is :status(200))
+    expect becomes_true(5m, () => admin.get(path).end is :status(200))
   })
+}
+
+test "whatever fails, a download that ends well is whole" {
+  set_time_limit(5m)
+  check_whole_under_faults("/readings.csv")
+}
+
+test "whatever fails, a download by field that ends well is whole" {
+  set_time_limit(5m)
+  check_whole_under_faults("/schemas/1/readings.csv")
 }

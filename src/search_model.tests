@@ -230,6 +230,40 @@ fn downloaded(by: TestClient, query: Str) -> List<Reading> {
   scenes.sheet_of(by.get("/readings.csv?{query}"))[1..].map(row => Reading.of(row))
 }
 
+table fields_of(version: Int) -> [FieldName; 2] {
+  1    => [:plain, :longer]
+  else => [:odd, :plain]
+}
+
+// `expected` has the readings of every version that match.
+fn check_by_field(by: TestClient, query: Str, version: Int, expected: [Reading]) {
+  fields: List<Text> = fields_of(version).map(field => field.text)
+  sheet = scenes.sheet_of(by.get("/schemas/{version}/readings.csv?{query}"))
+  expect sheet[0] == ["sensor", "time"] + fields
+  expect sheet.all(row => row.size == 2 + fields.size and row[2..].any(cell => not cell.is_empty()))
+
+  var at = 1
+  for ms in [0, 1000, 2000, 3000] {
+    for sensor in ["N-1", "n-1", "n_1"] {
+      here =
+        expected.filter(one => one.version == version and one.ms == ms and one.sensor == sensor)
+      start = at
+      while sheet.get(at) is some(row) and row[..2] == [sensor, "{Moment.from_ms(ms)}"] { at += 1 }
+
+      // Read downward, a column has its field's values, in the order that they were sent.
+      for column, field in fields {
+        cells = sheet[start..at].map(row => row[2 + column]).filter(cell => not cell.is_empty())
+        expect cells.map(cell => decimal.read(cell, 2) else panic("that's a value"))
+          == here.filter(one => one.field == field).map(one => one.hundredths)
+      }
+
+      if Set.of(here.map(one => one.field)).size == here.size { expect at - start <= 1 }
+    }
+  }
+
+  expect at == sheet.size
+}
+
 // Tries the first part alone, and then with each further part that's of a new kind.
 fn check_search(by: TestClient, search: Search, oldest_first: [Reading]) {
   var query = "", names = Set<Text>(), expected = copy oldest_first
@@ -241,6 +275,7 @@ fn check_search(by: TestClient, search: Search, oldest_first: [Reading]) {
     expected.retain(reading => part.holds(reading))
     expect listed(by, query, search.limit) == expected
     expect downloaded(by, query) == expected
+    for version in [1, 2] { check_by_field(by, query, version, expected) }
   }
 }
 
@@ -264,6 +299,7 @@ test "a search and its download have the readings that match, once each and olde
 
     model.sort_by(reading => reading.ms)  // Ties stay in the order that they were sent.
     expect downloaded(admin, "") == model
+    for version in [1, 2] { check_by_field(admin, "", version, model) }
     for search in searches { check_search(admin, search, model) }
   })
 }
@@ -282,7 +318,7 @@ fn misspellings(name: Str) -> List<Text> {
 }
 
 fn expect_refusal(by: TestClient, query: Str, naming: Str) {
-  for path in ["/readings", "/readings.csv"] {
+  for path in ["/readings", "/readings.csv", "/schemas/1/readings.csv"] {
     refusal = by.get("{path}?{query}")
     expect refusal.status() == 400
     expect (json.parse(refusal.body).at("field").opt_text() else "") == naming
@@ -354,6 +390,7 @@ test "a search's time is compared with all of its digits, or the search is refus
             bound = "{if operator is :less { "to" } else { "from" }}={moment.percent_encode()}"
             expect listed(admin, "&{bound}", 20) == expected
             expect downloaded(admin, bound) == expected
+            check_by_field(admin, bound, 1, expected)
           }
 
           // The library that reads a filter can't tell these times from the whole second.

@@ -40,11 +40,13 @@ test "a search that couldn't be run isn't saved" {
 
 test "a saved search is its owner's alone, and goes when they do" {
   with_server(() => {
+    upload_sample()
     (admin, otto) = (session_of("admin"), hire("otto", "operator"))
     id = try_saving(otto, "mine", "value > 0").int_at("id")
     expect admin.get("/searches").int_at("items.size") == 0
     expect admin.get("/readings?saved={id}").status() == 404
     expect admin.get("/readings.csv?saved={id}").status() == 404
+    expect admin.get("/schemas/1/readings.csv?saved={id}").status() == 404
     expect admin.delete("/searches/{id}").status() == 404
     expect try_saving(admin, "mine", "value < 0").status() == 201
 
@@ -91,6 +93,7 @@ test "nobody else can tell what a person's saved search is called or what it loo
     worlds.also_get([
       "/readings?saved={saved.int_at("id")}",
       "/readings.csv?saved={saved.int_at("id")}",
+      "/schemas/1/readings.csv?saved={saved.int_at("id")}",
     ])
   })
 }
@@ -110,6 +113,7 @@ test "nobody else can tell that a search was saved, except by the next one's id"
       worlds.also_get([
         "/readings?saved={saved.int_at("id")}",
         "/readings.csv?saved={saved.int_at("id")}",
+        "/schemas/1/readings.csv?saved={saved.int_at("id")}",
       ])
     },
     except: ["POST /searches"],
