@@ -49,5 +49,5 @@
 - Finding a page of a search or a download can take 30 s at most, so a filter that has to read a large table may need a sensor, a field or a time range too.
 - A download that fails partway is broken off, so the client gets an error and not a shorter file. So is a removed person's, within 30 s.
 - In a download, a name that a spreadsheet would run, or turn into a number or a date, has a ' before it, as `007` and `oct-1` do. Only English months are known, and a time with am or pm isn't marked. Values have all their digits, though a spreadsheet may round those of over 15.
-- In a download by field, the rows of one sensor and time are in the order of upload, and each has one frame's values. A reading doesn't record its frame, so there are two exceptions. Frames can share a row if a filter leaves them no field in common. And if two uploads with frames of the same sensor and time are stored at the same moment, their values can be mixed among those rows.
+- In a download by field, the rows of one sensor and time are in the order of upload, and each has one frame's values. A reading doesn't record its frame, so there are two exceptions. Frames can share a row if a filter leaves them no field in common. And if two uploads with frames of the same sensor and time are stored at the same moment, their values can be mixed among those rows, and spread over more of them.
 - An admin adds only operators and engineers. To add another admin, start the server with a new ADMIN_NAME.

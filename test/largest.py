@@ -1,10 +1,11 @@
 #!/usr/bin/env python3
-"""Sends the largest schema, saved search, batches, filter and held frames that the limits allow, and revokes a busy key."""
-import itertools, json, time
+"""Sends the largest schema, saved search, batches, filter, rows and held frames that the limits allow, and revokes a busy key."""
+import itertools, json, os, subprocess, time
 from concurrent.futures import ThreadPoolExecutor
 from urllib.parse import quote
 
-from service import add_sensor, call, download, frame, marker, pages, register, running, upload, wait_for_decoding
+from service import add_sensor, call, download, download_by_field, frame, marker, pages, register, running, upload
+from service import wait_for_decoding
 
 MAX_BODY, MAX_READINGS = 65_536, 100_000
 LONGEST_SCALE = "0.000000000000000000123456789012345678"
@@ -36,6 +37,7 @@ def check_largest_json(admin):
         saved = json.loads(call("GET", "/searches", admin))["items"][-1]
         assert search.items() <= saved.items()
         assert download(admin, f"saved={saved['id']}") == []
+        assert [len(row) for row in download_by_field(admin, version, f"saved={saved['id']}")] == [502]
 
 
 def check_largest_batches(admin):
@@ -64,7 +66,22 @@ def check_largest_batches(admin):
 
     widest_filter = " or ".join(f"value = {n}" for n in range(499))
     assert len(download(admin, f"filter={quote(widest_filter)}")) == 500
+    assert [row[2:] for row in download_by_field(admin, 1, f"filter={quote(widest_filter)}")[1:]] == [["0." + "0" * 36] * 500]
+    assert [row[2:] for row in download_by_field(admin, 2)[1:]] == [[f"-{LONGEST_SCALE}"] * 200] * 500
     call("GET", f"/readings?filter={quote('(' * 5_000 + 'true' + ')' * 5_000)}", admin, status=400)
+
+
+def check_most_cells(admin):
+    """A filter leaves one reading in each of the widest rows, for more than a page."""
+    register(admin, 4, one_bit_fields(500, "x" * 61))
+    readings = f"""
+        insert into reading (sensor, field, time, version, raw, value)
+        select '{"s" * 64}', '{"x" * 61}499', to_timestamp(n), 4, -1, -{LONGEST_SCALE} from generate_series(1, 12000) n"""
+
+    # Uploading them with the rest of their frames would take minutes.
+    subprocess.run(["psql", "--no-psqlrc", "--quiet", os.environ["DATABASE_URL"], "--command", readings], check=True)
+    rows = download_by_field(admin, 4, f"field={'x' * 61}499")[1:]
+    assert len(rows) == 12_000 and all(row[2:] == [""] * 499 + [f"-{LONGEST_SCALE}"] for row in rows)
 
 
 def check_largest_held(admin):
@@ -112,5 +129,6 @@ def check_revoking_a_busy_key(admin):
 with running() as (_, admin):
     check_largest_json(admin)
     check_largest_batches(admin)
+    check_most_cells(admin)
     check_largest_held(admin)
     check_revoking_a_busy_key(admin)

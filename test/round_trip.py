@@ -8,7 +8,7 @@ from datetime import datetime, timezone
 from decimal import Context, Decimal, Inexact
 from urllib.parse import quote
 
-from service import add_sensor, download, frame, marker, pages, register, running, upload, wait_for_decoding
+from service import add_sensor, download, download_by_field, frame, marker, pages, register, running, upload, wait_for_decoding
 
 SCALES = ["1", "0.1", "0.0625", "250", "0.000000000000000001", "123456789.123456789", "9223372036854775807"]
 EXACT = Context(prec=100, traps=[Inexact])
@@ -88,6 +88,15 @@ def check_filters(admin, name, rows, rng):
                 assert found == [other for other in rows if holds(Decimal(other[3]), bound)], (name, sign, bound)
 
 
+def check_by_field(admin, version, fields, rows):
+    """Each frame has a row, and many share their sensor and time. `rows` has each sensor's in order."""
+    readings = sorted((row for row in rows if row[5] == str(version)), key=lambda row: (row[2], row[0]))
+    frames = [readings[at : at + len(fields)] for at in range(0, len(readings), len(fields))]
+    header = ["sensor", "time", *(field["name"] for field in fields)]
+    expected = [[sent[0][0], sent[0][2], *(row[3] for row in sent)] for sent in frames]
+    assert download_by_field(admin, version) == [header, *expected], version
+
+
 with running() as (_, admin):
     rng = random.Random(1)
     schemas = {version: random_fields(rng) for version in [*range(20), 256, 65535, *REGISTERED_LATER]}
@@ -108,3 +117,6 @@ with running() as (_, admin):
         assert listed == [(version, payload) for version, _, payload in short], name
         assert download(admin, f"sensor={name}") == rows, name
         check_filters(admin, name, rows, rng)
+
+    for version, fields in schemas.items():
+        check_by_field(admin, version, fields, [row for rows, _ in expected for row in rows])

@@ -64,10 +64,18 @@ def upload(key, batch, idempotency_key=None):
     return json.loads(call("POST", "/batches", key, batch, idempotency_key=idempotency_key))
 
 
+def sheet_of(content):
+    return list(csv.reader(io.StringIO(content.decode("utf-8-sig"))))
+
+
 def download(token, query):
     """Returns the rows below the header."""
-    text = call("GET", f"/readings.csv?{query}", token).decode("utf-8-sig")
-    return list(csv.reader(io.StringIO(text)))[1:]
+    return sheet_of(call("GET", f"/readings.csv?{query}", token))[1:]
+
+
+def download_by_field(token, version, query=""):
+    """Returns the header too."""
+    return sheet_of(call("GET", f"/schemas/{version}/readings.csv?{query}", token))
 
 
 def pages(token, path):
