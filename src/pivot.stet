@@ -12,21 +12,37 @@ pub type Pivot {
   positions: Map<Text, Size>,  // of each name in `fields`
   unfinished: List<Reading>,   // The last row's readings, which the next page may add to.
 }
+  claim every name, at in @positions { at < @fields.size and @fields[at] == name }
 
 pub fn Pivot.new(take fields: List<Text>) -> Pivot {
+  claim result.fields == fields and result.unfinished.is_empty()
+
   var positions = Map<Text, Size>()
   for at, name in fields { positions[name] = at }
   Pivot { fields, positions, unfinished: [] }
 }
 
-pub fn Pivot.header(self) -> List<Text> { ["sensor", "time"] + @fields }
+pub fn Pivot.header(self) -> List<Text> {
+  claim result.size == 2 + @fields.size
+  claim result[0] == "sensor" and result[1] == "time" and result[2..] == @fields
+
+  ["sensor", "time"] + @fields
+}
 
 // Takes the next readings, in order of time, sensor and id, and returns those of each row that's
 // now finished.
 pub fn Pivot.add_page(edit self, page: [Reading], is_last: Bool) -> List<List<Reading>> {
+  // Each reading is in one row, in order, and none is left over at the end.
+  claim joined(result) + @unfinished == old @unfinished + page
+  claim if is_last { @unfinished.is_empty() }
+  claim every row in result { is_one_row(row) }
+  claim @fields == old @fields
+
   readings = @unfinished + page
   var rows = List<List<Reading>>(), start: Size = 0
   while start < readings.size {
+    invariant start <= readings.size and joined(rows) == readings[..start]
+
     end = start + @first_row_size(readings[start..])
     if end == readings.size and not is_last { break }
     rows.push(copy readings[start..end])
@@ -40,8 +56,16 @@ pub fn Pivot.add_page(edit self, page: [Reading], is_last: Bool) -> List<List<Re
 // A row has all the readings of its sensor and time, unless two of them are of the same field. It
 // then ends before the frame that has the second, so that no frame is split between rows.
 fn Pivot.first_row_size(self, readings: [Reading]) -> Size {
+  proved require not readings.is_empty()
+  claim 1 <= result <= readings.size and is_one_row(readings[..result])
+
   var frame_start: Size = 0
   for at in 1..readings.size {
+    invariant frame_start < at and is_one_row(readings[..at])
+    invariant every earlier in frame_start..at {
+      @rank_of(readings[earlier]) <= @rank_of(readings[at - 1])
+    }
+
     (previous, reading) = (readings[at - 1], readings[at])
     if reading.sensor != previous.sensor or reading.time != previous.time { return at }
 
@@ -55,8 +79,23 @@ fn Pivot.first_row_size(self, readings: [Reading]) -> Size {
 
 // Returns the cells for one row's readings.
 pub fn Pivot.cells(self, row: [Reading]) -> List<Text> {
-  first = row.first() else panic("a row has a reading")
-  var cells: List<Text> = [first.sensor, "{first.time}"]
+  proved require is_one_row(row)
+  claim result.size == 2 + @fields.size
+
+  // Each value is under its field's name, beside its own sensor and time.
+  claim every reading in row {
+    result[0] == reading.sensor and result[1] == "{reading.time}" and any at in 0..@fields.size {
+      @fields[at] == reading.field and result[2 + at] == reading.value
+    }
+  }
+
+  // No cell has anything else.
+  claim every at, name in @fields {
+    result[2 + at] == ""
+      or any reading in row { reading.field == name and reading.value == result[2 + at] }
+  }
+
+  var cells: List<Text> = [row[0].sensor, "{row[0].time}"]
   cells.grow_by(@fields.size, "")
   for reading in row { cells[2 + @position_of(reading)] = reading.value }
   cells
@@ -64,4 +103,22 @@ pub fn Pivot.cells(self, row: [Reading]) -> List<Text> {
 
 fn Pivot.position_of(self, reading: Reading) -> Size {
   @positions.get(reading.field) else panic("a version's readings have only its fields")
+}
+
+// ## What a row is
+
+spec fn Pivot.rank_of(self, reading: Reading) -> Int { @positions.get(reading.field) else -1 }
+
+// They have one sensor and time, and no two need the same cell.
+pub spec fn is_one_row(readings: [Reading]) -> Bool {
+  readings.size > 0 and every at, reading in readings {
+    reading.sensor == readings[0].sensor
+      and reading.time == readings[0].time
+      and every earlier in 0..at { readings[earlier].field != reading.field }
+  }
+}
+
+spec fn joined(rows: [List<Reading>]) -> [Reading] {
+  last = rows.last() else return []
+  joined(rows[..rows.size - 1]) + last
 }
