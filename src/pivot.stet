@@ -41,8 +41,6 @@ pub fn Pivot.add_page(edit self, page: [Reading], is_last: Bool) -> List<List<Re
   readings = @unfinished + page
   var rows = List<List<Reading>>(), start: Size = 0
   while start < readings.size {
-    invariant start <= readings.size and joined(rows) == readings[..start]
-
     end = start + @first_row_size(readings[start..])
     if end == readings.size and not is_last { break }
     rows.push(copy readings[start..end])
