@@ -4,7 +4,8 @@ import server/scenarios { TestClient, anonymous }
 import ./batch { Record }
 import ./fixtures { frame, late_fields, signed, t0, unsigned }
 import ./scenes {
-  add_sensor, hire, send, sheet_of, start_holding, try_registering, wait_for_decoding, with_server,
+  add_sensor, hire, register_two_bytes, send, sheet_of, start_holding, try_registering,
+  wait_for_decoding, with_server,
 }
 
 with scenarios, Keys, keys.KeyChecks = scenes.test_keys()
@@ -179,5 +180,31 @@ test "frames of one sensor and time get a row each, in order of upload, so that 
     // A batch that's sent twice is stored twice.
     expect send(north, [:marker(2), frame(t0, warm)]).status() == 200
     expect lines_of(admin, 2)[2..] == ["{row},1,25.00,10.23", "{row},1,25.00,10.23"]
+  })
+}
+
+// ## Frames of one second
+
+type Arrival = one_batch | three_batches | first_held
+
+test "a filter doesn't put two frames' values in one row" {
+  arrival = each(Arrival.all)
+  with_server(() => {
+    (admin, north, _) = start_holding()
+    var frames: List<Record> = [frame(t0, [9, 1]), frame(t0, [2, 8]), frame(t0, [3, 3])]
+    if arrival is :first_held {
+      expect send(north, [:marker(2), frames.remove(0)]).int_at("held") == 1
+    }
+
+    register_two_bytes(admin)
+    wait_for_decoding(admin)
+    for batch in frames.chunks(if arrival is :three_batches { 1 } else { 3 }) {
+      expect send(north, [Record.marker(2)] + batch).status() == 200
+    }
+
+    row = "north,2027-01-15T08:00:00.000Z"
+    expect lines_of(admin, 2)[1..] == ["{row},9,1", "{row},2,8", "{row},3,3"]
+    expect lines_of(admin, 2, "filter={"value > 4".percent_encode()}")[1..]
+      == ["{row},9,", "{row},,8"]
   })
 }

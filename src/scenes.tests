@@ -84,6 +84,10 @@ pub fn start_holding() -> (TestClient, TestClient, TestClient) {
   (admin, add_sensor(admin, "north"), add_sensor(admin, "south"))
 }
 
+pub fn register_two_bytes(by: TestClient) {
+  expect try_registering(by, 2, [unsigned("a", 8), unsigned("b", 8)]).status() == 201
+}
+
 // Follows a list's pages to the end. `describe` is given a page, and an item's path in it.
 fn all_items(
   by: TestClient,

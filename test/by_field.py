@@ -1,7 +1,7 @@
 #!/usr/bin/env python3
 """A sensor whose clock is stuck has four uploads under way at a time, so their readings' ids
 interleave, while an operator downloads by field. No value may be lost, repeated or misplaced."""
-import struct
+import struct, time
 from concurrent.futures import ThreadPoolExecutor
 
 from service import add_sensor, download_by_field, frame, marker, register, running, upload
@@ -27,7 +27,7 @@ def values_found(admin):
     return values
 
 
-with running() as (_, admin):
+def check_downloading_meanwhile(admin):
     register(admin, 1, FIELDS)
     key = add_sensor(admin, "stuck")
     with ThreadPoolExecutor(4) as pool:
@@ -36,3 +36,33 @@ with running() as (_, admin):
             earlier, found = found, values_found(admin)
             assert earlier <= found
     assert found == set(range(3 * FRAMES * BATCHES))
+
+
+def upload_at_once(key, batches):
+    with ThreadPoolExecutor(len(batches)) as pool:
+        list(pool.map(lambda batch: upload(key, batch), batches))
+
+
+def check_four_batches_at_once(admin, north):
+    register(admin, 3, FIELDS)
+    parts = [range(start, start + 2_000) for start in range(0, 8_000, 2_000)]
+    upload_at_once(north, [marker(3) + b"".join(frame(0, struct.pack(">3I", n, n, n)) for n in part) for part in parts])
+    rows = download_by_field(admin, 3)[1:]
+    assert len(rows) == 8_000 and all(row[2] == row[3] == row[4] for row in rows), len(rows)
+    for part in parts:
+        assert [int(row[2]) for row in rows if int(row[2]) in part] == list(part)
+
+
+def check_one_batch_twice_at_once(admin, north):
+    register(admin, 2, [{"name": name, "width": 8, "signed": False, "scale": 1} for name in "ab"])
+    times = range(1_800_000_000, 1_800_006_000)
+    upload_at_once(north, [marker(2) + b"".join(frame(seconds, b"\x09\x01") for seconds in times)] * 2)
+    shown = [time.strftime("%Y-%m-%dT%H:%M:%S.000Z", time.gmtime(seconds)) for seconds in times]
+    assert download_by_field(admin, 2)[1:] == [["north", text, "9", "1"] for text in shown for _ in range(2)]
+
+
+with running() as (_, admin):
+    check_downloading_meanwhile(admin)
+    north = add_sensor(admin, "north")
+    check_four_batches_at_once(admin, north)
+    check_one_batch_twice_at_once(admin, north)
