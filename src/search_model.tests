@@ -235,47 +235,43 @@ table fields_of(version: Int) -> [FieldName; 2] {
   else => [:odd, :plain]
 }
 
-// `expected` has the readings of every version that match.
-fn check_by_field(by: TestClient, query: Str, version: Int, expected: [Reading]) {
+// `frames` has each frame's readings that match, of every version. Frames of one sensor and time
+// are in the order that they were sent.
+fn check_by_field(by: TestClient, query: Str, version: Int, frames: [List<Reading>]) {
   fields: List<Text> = fields_of(version).map(field => field.text)
   sheet = scenes.sheet_of(by.get("/schemas/{version}/readings.csv?{query}"))
   expect sheet[0] == ["sensor", "time"] + fields
-  expect sheet.all(row => row.size == 2 + fields.size and row[2..].any(cell => not cell.is_empty()))
 
-  var at = 1
-  for ms in [0, 1000, 2000, 3000] {
-    for sensor in ["N-1", "n-1", "n_1"] {
-      here =
-        expected.filter(one => one.version == version and one.ms == ms and one.sensor == sensor)
-      start = at
-      while sheet.get(at) is some(row) and row[..2] == [sensor, "{Moment.from_ms(ms)}"] { at += 1 }
-
-      // Read downward, a column has its field's values, in the order that they were sent.
-      for column, field in fields {
-        cells = sheet[start..at].map(row => row[2 + column]).filter(cell => not cell.is_empty())
-        expect cells.map(cell => decimal.read(cell, 2) else panic("that's a value"))
-          == here.filter(one => one.field == field).map(one => one.hundredths)
-      }
-
-      if Set.of(here.map(one => one.field)).size == here.size { expect at - start <= 1 }
-    }
+  expected = frames
+    .filter(readings => readings.any(one => one.version == version))
+    .sorted_by(readings => (readings[0].ms, readings[0].sensor[..]))
+  expect sheet.size == 1 + expected.size
+  for at, readings in expected {
+    row = sheet[1 + at]
+    expect row[..2] == [readings[0].sensor, "{Moment.from_ms(readings[0].ms)}"]
+    expect row[2..].map(cell => hundredths_in(cell))
+      == fields.map(field => readings.first_where(one => one.field == field)?.hundredths)
   }
+}
 
-  expect at == sheet.size
+fn hundredths_in(cell: Str) -> Int? {
+  if cell.is_empty() { return none }
+  some(decimal.read(cell, 2) else panic("that's a value"))
 }
 
 // Tries the first part alone, and then with each further part that's of a new kind.
-fn check_search(by: TestClient, search: Search, oldest_first: [Reading]) {
-  var query = "", names = Set<Text>(), expected = copy oldest_first
+fn check_search(by: TestClient, search: Search, oldest_first: [List<Reading>]) {
+  var query = "", names = Set<Text>(), frames = copy oldest_first
   for part in search.parts {
     (name, value) = part.parameter(by)
     if names.has(name) { continue }
     names.add(name)
     query.add("&{name}={value.percent_encode()}")
-    expected.retain(reading => part.holds(reading))
+    for edit readings in frames { readings.retain(reading => part.holds(reading)) }
+    expected = frames.flat_map(readings => readings)
     expect listed(by, query, search.limit) == expected
     expect downloaded(by, query) == expected
-    for version in [1, 2] { check_by_field(by, query, version, expected) }
+    for version in [1, 2] { check_by_field(by, query, version, frames) }
   }
 }
 
@@ -289,16 +285,16 @@ test "a search and its download have the readings that match, once each and olde
     register_versions(admin)
     sensors = SensorName.all.map(name => add_sensor(admin, name.text))
 
-    var model = List<Reading>()
+    var model = List<List<Reading>>()  // Each frame's readings.
     for upload in uploads {
-      readings = upload.frames.flat_map(sent => sent.readings(upload.sensor))
+      frames = upload.frames.map(sent => sent.readings(upload.sensor))
       receipt = send(sensors[Int(upload.sensor)], upload.frames.flat_map(sent => sent.records()))
-      expect receipt.int_at("readings") == readings.size
-      model.append(readings)
+      expect receipt.int_at("readings") == frames.sum(readings => readings.size)
+      model.append(frames.filter(readings => not readings.is_empty()))
     }
 
-    model.sort_by(reading => reading.ms)  // Ties stay in the order that they were sent.
-    expect downloaded(admin, "") == model
+    model.sort_by(readings => readings[0].ms)  // Ties stay in the order that they were sent.
+    expect downloaded(admin, "") == model.flat_map(readings => readings)
     for version in [1, 2] { check_by_field(admin, "", version, model) }
     for search in searches { check_search(admin, search, model) }
   })
@@ -390,7 +386,8 @@ test "a search's time is compared with all of its digits, or the search is refus
             bound = "{if operator is :less { "to" } else { "from" }}={moment.percent_encode()}"
             expect listed(admin, "&{bound}", 20) == expected
             expect downloaded(admin, bound) == expected
-            check_by_field(admin, bound, 1, expected)
+            frames = sent.map(one => one.readings(:lower).filter(reading => expected.has(reading)))
+            check_by_field(admin, bound, 1, frames)
           }
 
           // The library that reads a filter can't tell these times from the whole second.

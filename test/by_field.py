@@ -1,8 +1,9 @@
 #!/usr/bin/env python3
-"""A sensor whose clock is stuck has four uploads under way at a time, so their readings' ids
-interleave, while an operator downloads by field. No value may be lost, repeated or misplaced."""
-import struct, time
+"""A sensor has several uploads for the same seconds under way at a time, while an operator downloads
+by field. Each frame has to get one whole row, and no value may be lost, repeated or misplaced."""
+import random, struct, time
 from concurrent.futures import ThreadPoolExecutor
+from urllib.parse import quote
 
 from service import add_sensor, download_by_field, frame, marker, register, running, upload
 
@@ -11,20 +12,21 @@ BATCHES, FRAMES = 12, 2_000
 
 
 def batch(number):
-    """Each value is different, and says which field it's of."""
+    """Each value is different, and says which batch, frame and field it's of."""
     firsts = range(3 * FRAMES * number, 3 * FRAMES * (number + 1), 3)
     return marker(1) + b"".join(frame(0, struct.pack(">3I", n, n + 1, n + 2)) for n in firsts)
 
 
-def values_found(admin):
-    header, *rows = download_by_field(admin, 1)
+def values_found(admin, query="", matches=lambda value: True):
+    header, *rows = download_by_field(admin, 1, query)
     assert header == ["sensor", "time", "a", "b", "c"]
-    assert all(len(row) == 5 and row[:2] == ["stuck", "1970-01-01T00:00:00.000Z"] and any(row[2:]) for row in rows)
-    cells = [(column, int(cell)) for row in rows for column, cell in enumerate(row[2:]) if cell]
-    assert all(value % 3 == column for column, value in cells)
-    values = {value for _, value in cells}
-    assert len(values) == len(cells)
-    return values
+    for row in rows:
+        first = min(int(cell) for cell in row[2:] if cell) // 3 * 3
+        cells = [str(value) if matches(value) else "" for value in range(first, first + 3)]
+        assert row == ["stuck", "1970-01-01T00:00:00.000Z", *cells], row
+    values = [int(cell) for row in rows for cell in row[2:] if cell]
+    assert sorted(values, key=lambda value: value // (3 * FRAMES)) == sorted(set(values)), "each batch is in order"
+    return set(values)
 
 
 def check_downloading_meanwhile(admin):
@@ -36,6 +38,16 @@ def check_downloading_meanwhile(admin):
             earlier, found = found, values_found(admin)
             assert earlier <= found
     assert found == set(range(3 * FRAMES * BATCHES))
+
+
+def check_drawn_filters(admin):
+    """Each leaves a different part of each of 200 neighboring frames."""
+    rng = random.Random(1)
+    for _ in range(10):
+        start = rng.randrange(3 * FRAMES * BATCHES - 600)
+        kept = set(rng.sample(range(start, start + 600), rng.randint(1, 499)))
+        query = "filter=" + quote(f"raw in ({','.join(map(str, kept))})")
+        assert values_found(admin, query, lambda value: value in kept) == kept
 
 
 def upload_at_once(key, batches):
@@ -63,6 +75,7 @@ def check_one_batch_twice_at_once(admin, north):
 
 with running() as (_, admin):
     check_downloading_meanwhile(admin)
+    check_drawn_filters(admin)
     north = add_sensor(admin, "north")
     check_four_batches_at_once(admin, north)
     check_one_batch_twice_at_once(admin, north)
