@@ -1,7 +1,7 @@
 # Notes
 
 ## Open questions
-- What should a download by field do when a sensor has several frames of one version in the same second? That happens if it samples faster than once a second, its clock is stuck, or a batch is sent twice without an idempotency key. The ticket asks for one row for each sensor and time, but a cell holds one value, and rule 7 lets none be left out. So for now that sensor and time get further rows, just when a field has more than one matching reading there.
+None.
 
 ## What must always hold
 1. A reading is exactly what the sensor sent: the number whose w-bit form is the field's bits, at any offset, times the field's scale with no rounding, for every scale that's accepted.
@@ -19,6 +19,7 @@
 13. A held frame gives exactly the readings that it would have given at upload. They appear together, at the moment when it stops being held.
 14. In a download by field, a value is in its own field's column, in a row with its own sensor and time, and has exactly the digits that `GET /readings.csv` gives it.
 15. Every row of a download by field has as many cells as its header.
+16. In a download by field, a row has the values of just one frame, and all of that frame's matching values, whatever the conditions are and however uploads overlapped. README.md gives the exception for readings that an older build stored.
 
 ## Other rules
 - The wire format is the one in README.md.
@@ -49,5 +50,4 @@
 - Finding a page of a search or a download can take 30 s at most, so a filter that has to read a large table may need a sensor, a field or a time range too.
 - A download that fails partway is broken off, so the client gets an error and not a shorter file. So is a removed person's, within 30 s.
 - In a download, a name that a spreadsheet would run, or turn into a number or a date, has a ' before it, as `007` and `oct-1` do. Only English months are known, and a time with am or pm isn't marked. Values have all their digits, though a spreadsheet may round those of over 15.
-- In a download by field, the rows of one sensor and time are in the order of upload, and each has one frame's values. A reading doesn't record its frame, so there are two exceptions. Frames can share a row if a filter leaves them no field in common. And if two uploads with frames of the same sensor and time are stored at the same moment, their values can be mixed among those rows, and spread over more of them.
 - An admin adds only operators and engineers. To add another admin, start the server with a new ADMIN_NAME.

@@ -8,7 +8,8 @@ import server/http
 import server/row
 import ./access { Readings }
 import ./batch { Record }
-import ./late_rows { Changes, LateReading, Waiting }
+import ./late_rows { Changes, Waiting }
+import ./reading_rows { NewReading }
 import ./schema { Version }
 import ./versions
 
@@ -76,7 +77,7 @@ fn decode_some(edit tx: Tx, version: Version) -> Int {
   }
 
   // The database is sent the readings of the whole frames, each as its own sensor's, and no others.
-  claim before Tx.insert_all<Readings, sql.Everyone, LateReading>(_, _, items, _) {
+  claim before Tx.insert_all<Readings, sql.Everyone, NewReading>(_, _, items, _) {
     any late_rows.decode(frames, _, _) returned outcomes {
       late_rows.are_rows_of(items, frames, outcomes)
     }

@@ -173,9 +173,8 @@ test "frames of one sensor and time get a row each, in order of upload, so that 
     row = "north,2027-01-15T08:00:00.000Z"
     expect lines_of(admin, 2)[1..] == ["{row},5,-1.25,3.30", "{row},1,25.00,10.23"]
 
-    // No field has two readings that match this, so one row has room for them all.
     expect lines_of(admin, 2, "filter={"value > 4".percent_encode()}")[1..]
-      == ["{row},5,25.00,10.23"]
+      == ["{row},5,,", "{row},,25.00,10.23"]
 
     // A batch that's sent twice is stored twice.
     expect send(north, [:marker(2), frame(t0, warm)]).status() == 200

@@ -98,5 +98,8 @@ pub Migrations is db.Schema {
         """,
     ),
     db.step("analyze_reading", "analyze reading").ignorable(),
+
+    // Every frame now takes an id as a held one does. This is null in an older build's readings.
+    db.step("add_reading_frame_id", "alter table reading add column frame_id bigint").ignorable(),
   ]
 }

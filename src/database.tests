@@ -88,3 +88,41 @@ test "a retry gets its first reply, even one from before frames were held" {
     expect scenes.values_found(admin, "") == ["5", "-1.25", "1", "25.00"]
   })
 }
+
+// Two frames of one second, from before readings recorded their frames, and a third that's held.
+const rows_without_frames: Sql = """
+  insert into schema_version values (2, '[
+    \{"name": "a", "width": 8, "signed": false, "scale": "1"},
+    \{"name": "b", "width": 8, "signed": false, "scale": "1"}]');
+  insert into sensor (name) values ('north');
+  insert into reading (sensor, field, time, version, raw, value) values
+    ('north', 'a', 'epoch', 2, 9, 9), ('north', 'b', 'epoch', 2, 1, 1),
+    ('north', 'a', 'epoch', 2, 2, 2), ('north', 'b', 'epoch', 2, 8, 8);
+  insert into held_frame (sensor, version, unix_seconds, payload)
+    values ('north', 2, 0, decode('0703', 'hex'))
+  """
+
+test "an older build's readings keep their rows, and share none with newer frames" {
+  settings = ["ADMIN_NAME=admin", "ADMIN_PASSWORD={scenes.password_of("admin")}"]
+  test_db.run(
+    main.main,
+    Migrations.steps[..20],
+    settings: settings,
+    inserts: [rows_without_frames],
+    () => {
+      admin = session_of("admin")
+      expect send(with_new_key(admin, "north"), [:marker(2), fixtures.frame(0, [4, 6])]).status()
+        == 200
+      scenes.wait_for_decoding(admin)
+      for (filter, rows) in [
+        ("true", "9,1 2,8 7,3 4,6"),
+        ("value > 4", "9,8 7, ,6"),
+        ("value in (2, 3)", "2, ,3"),
+      ] {
+        sheet =
+          scenes.sheet_of(admin.get("/schemas/2/readings.csv?filter={filter.percent_encode()}"))
+        expect sheet[1..].map(row => row[2..].join(",")).join(" ") == rows
+      }
+    },
+  )
+}

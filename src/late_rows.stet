@@ -8,7 +8,8 @@ import ./decoder { DecodedFrame, Outcome, Schemas }
 import ./reading_rows { NewReading }
 import ./schema { Version }
 
-// A held frame, as it's loaded.
+// A held frame, as it's loaded. Its id fixes its readings' ids, so they sort among those that were
+// uploaded with it, and the table's key refuses them a second time.
 pub data Waiting is Row { id: Int, sensor: Text, unix_seconds: u32, payload: List<u8> }
   where payload.size <= 65_535
 
@@ -18,12 +19,8 @@ pub fn Waiting.frame(self) -> Frame {
   Frame { unix_seconds: @unix_seconds, payload: @payload }
 }
 
-// A reading's id is its frame's plus its field's position. So it sorts among the readings that
-// were uploaded with it, and the table's key refuses it a second time.
-pub data LateReading is Row { id: Int, reading: NewReading }
-
 // `decoded` and `too_short` have frames' ids.
-pub data Changes { readings: List<LateReading>, decoded: List<Int>, too_short: List<Int> }
+pub data Changes { readings: List<NewReading>, decoded: List<Int>, too_short: List<Int> }
 
 // Returns an outcome for each frame, in order.
 pub fn decode(frames: [Waiting], version: Version, schemas: Schemas) -> List<Outcome> {
@@ -40,13 +37,13 @@ pub fn Changes.of(frames: [Waiting], outcomes: [Outcome]) -> Changes {
   claim are_decoded(result.decoded, frames, outcomes)
   claim are_too_short(result.too_short, frames, outcomes)
 
-  var readings = List<LateReading>(), decoded = List<Int>(), too_short = List<Int>()
+  var readings = List<NewReading>(), decoded = List<Int>(), too_short = List<Int>()
   for at, waiting in frames {
     invariant are_rows_of(readings, frames[..at], outcomes[..at])
     invariant are_decoded(decoded, frames[..at], outcomes[..at])
 
     if outcomes[at] is :decoded(frame) {
-      readings.append(of_frame(waiting, frame))
+      readings.append(reading_rows.of_frame(waiting.sensor, frame, waiting.id))
       decoded.push(waiting.id)
     } else if outcomes[at] is :rejected(:too_short) {
       too_short.push(waiting.id)
@@ -56,20 +53,10 @@ pub fn Changes.of(frames: [Waiting], outcomes: [Outcome]) -> Changes {
   Changes { readings, decoded, too_short }
 }
 
-fn of_frame(waiting: Waiting, frame: DecodedFrame) -> List<LateReading> {
-  claim are_rows_of_frame(result, waiting, frame)
-
-  rows = reading_rows.of_frame(waiting.sensor, frame)
-  List.filled_by(rows.size, at => {
-    id = waiting.id.checked_add(at) else panic("the counter of ids is far from its end")
-    LateReading { id, reading: rows[at] }
-  })
-}
-
 // ## What's stored for held frames
 
 // The decoded frames' rows follow each other in order, and the other frames have none.
-pub spec fn are_rows_of(rows: [LateReading], frames: [Waiting], outcomes: [Outcome]) -> Bool {
+pub spec fn are_rows_of(rows: [NewReading], frames: [Waiting], outcomes: [Outcome]) -> Bool {
   last = outcomes.last() else return rows.size == 0 and frames.size == 0
   waiting = frames.last() else return false
   (earlier_frames, earlier) = (frames[..frames.size - 1], outcomes[..outcomes.size - 1])
@@ -77,13 +64,7 @@ pub spec fn are_rows_of(rows: [LateReading], frames: [Waiting], outcomes: [Outco
   start = rows.size - frame.readings.size
   start >= 0
     and are_rows_of(rows[..start], earlier_frames, earlier)
-    and are_rows_of_frame(rows[start..], waiting, frame)
-}
-
-// Apart from their ids, they're the rows that an upload stores for this frame.
-spec fn are_rows_of_frame(rows: [LateReading], waiting: Waiting, frame: DecodedFrame) -> Bool {
-  reading_rows.are_rows_of_frame(rows.map(row => row.reading), waiting.sensor, frame)
-    and every at, row in rows { row.id == waiting.id + at }
+    and reading_rows.are_rows_of_frame(rows[start..], waiting.sensor, frame, waiting.id)
 }
 
 // The ids of just the frames that were decoded, in order.

@@ -1,11 +1,13 @@
-// Turns one version's readings into rows that have a column for each field, a page at a time.
+// Turns one version's readings into a row for each frame and a column for each field, a page at a
+// time.
 
 must only panic explicitly
 
 import sql { Row }
 
 // `value` is the database's own text, so it has the same digits as in any other download.
-pub data Reading is Row { sensor: Text, time: Moment, field: Text, value: Text }
+// `frame_id` is none if an older build stored the reading.
+pub data Reading is Row { sensor: Text, time: Moment, frame_id: Int?, field: Text, value: Text }
 
 pub type Pivot {
   fields: List<Text>,
@@ -38,6 +40,12 @@ pub fn Pivot.add_page(edit self, page: [Reading], is_last: Bool) -> List<List<Re
   claim every row in result { is_one_row(row) }
   claim @fields == old @fields
 
+  // No row ends inside a frame, or where the next page could go on with it.
+  claim every at in 1..result.size { not splits_a_frame(result[at - 1], result[at]) }
+  claim if not is_last and result.last() is some(row) {
+    not @unfinished.is_empty() and not splits_a_frame(row, @unfinished)
+  }
+
   readings = @unfinished + page
   var rows = List<List<Reading>>(), start: Size = 0
   while start < readings.size {
@@ -51,11 +59,10 @@ pub fn Pivot.add_page(edit self, page: [Reading], is_last: Bool) -> List<List<Re
   rows
 }
 
-// A row has all the readings of its sensor and time, unless two of them are of the same field. It
-// then ends before the frame that has the second, so that no frame is split between rows.
 fn Pivot.first_row_size(self, readings: [Reading]) -> Size {
   proved require not readings.is_empty()
   claim 1 <= result <= readings.size and is_one_row(readings[..result])
+  claim not splits_a_frame(readings[..result], readings[result..])
 
   var frame_start: Size = 0
   for at in 1..readings.size {
@@ -65,11 +72,16 @@ fn Pivot.first_row_size(self, readings: [Reading]) -> Size {
     }
 
     (previous, reading) = (readings[at - 1], readings[at])
+    if reading.frame_id != previous.frame_id { return at }
     if reading.sensor != previous.sensor or reading.time != previous.time { return at }
 
-    // A frame's readings are in the order of its fields.
+    // Readings with no `frame_id` share a row until a field is repeated. It then ends where the
+    // last frame seems to start, given that a frame's readings are in the order of its fields.
     if @position_of(reading) <= @position_of(previous) { frame_start = at }
-    if readings[..frame_start].any(earlier => earlier.field == reading.field) { return frame_start }
+    if readings[..frame_start].any(earlier => earlier.field == reading.field) {
+      if reading.frame_id is not none { panic("a frame has each field once") }
+      return frame_start
+    }
   }
 
   readings.size
@@ -107,13 +119,23 @@ fn Pivot.position_of(self, reading: Reading) -> Size {
 
 spec fn Pivot.rank_of(self, reading: Reading) -> Int { @positions.get(reading.field) else -1 }
 
-// They have one sensor and time, and no two need the same cell.
+// They have one sensor, time and frame, and no two need the same cell.
 pub spec fn is_one_row(readings: [Reading]) -> Bool {
   readings.size > 0 and every at, reading in readings {
     reading.sensor == readings[0].sensor
       and reading.time == readings[0].time
+      and reading.frame_id == readings[0].frame_id
       and every earlier in 0..at { readings[earlier].field != reading.field }
   }
+}
+
+spec fn splits_a_frame(row: [Reading], following: [Reading]) -> Bool {
+  last = row.last() else return false
+  next = following.first() else return false
+  last.frame_id is not none
+    and last.frame_id == next.frame_id
+    and last.sensor == next.sensor
+    and last.time == next.time
 }
 
 spec fn joined(rows: [List<Reading>]) -> [Reading] {

@@ -21,7 +21,11 @@ pub Numeral is FromText {
   fn read(text: Str) -> Numeral? { Numeral { digits: text } }
 }
 
+// A reading's id is its frame's plus its field's position. Frames' ids are further apart than a
+// version has fields, so no other reading sorts between those of one frame.
 pub data NewReading is Row {
+  id: Int,
+  frame_id: Int,
   sensor: Text,
   field: Text,
   time: Moment,
@@ -30,47 +34,63 @@ pub data NewReading is Row {
   value: Numeral,
 }
 
-pub fn of(sensor: Str, outcomes: [Outcome]) -> List<NewReading> {
-  claim are_rows_of(result, sensor, outcomes) and result.size == reading_count(outcomes)
+pub fn of(sensor: Str, outcomes: [Outcome], frame_ids: [Int]) -> List<NewReading> {
+  proved require frame_ids.size == outcomes.size
+  claim are_rows_of(result, sensor, outcomes, frame_ids) and result.size == reading_count(outcomes)
 
   var rows = List<NewReading>()
-  for outcome in outcomes {
+  for at, outcome in outcomes {
     :decoded(frame) = outcome else continue
-    rows.append(of_frame(sensor, frame))
+    rows.append(of_frame(sensor, frame, frame_ids[at]))
   }
 
   rows
 }
 
-pub fn of_frame(sensor: Str, frame: DecodedFrame) -> List<NewReading> {
-  claim are_rows_of_frame(result, sensor, frame)
+pub fn of_frame(sensor: Str, frame: DecodedFrame, frame_id: Int) -> List<NewReading> {
+  claim are_rows_of_frame(result, sensor, frame, frame_id)
 
-  frame.readings.map(reading => NewReading {
+  List.filled_by(frame.readings.size, at => NewReading {
+    id: frame_id.checked_add(at) else panic("the counter of ids is far from its end"),
+    frame_id,
     sensor,
-    field: reading.field,
+    field: frame.readings[at].field,
     time: Moment.from_seconds(frame.unix_seconds),
     version: frame.version,
-    raw: Numeral { digits: "{reading.raw}" },
-    value: Numeral { digits: reading.value },
+    raw: Numeral { digits: "{frame.readings[at].raw}" },
+    value: Numeral { digits: frame.readings[at].value },
   })
 }
 
 // ## What's stored for a batch
 
 // The decoded frames' rows follow each other in order, and the other frames have none.
-pub spec fn are_rows_of(rows: [NewReading], sensor: Str, outcomes: [Outcome]) -> Bool {
+pub spec fn are_rows_of(
+  rows: [NewReading],
+  sensor: Str,
+  outcomes: [Outcome],
+  frame_ids: [Int],
+) -> Bool {
   last = outcomes.last() else return rows.size == 0
   earlier = outcomes[..outcomes.size - 1]
-  :decoded(frame) = last else return are_rows_of(rows, sensor, earlier)
+  :decoded(frame) = last else return are_rows_of(rows, sensor, earlier, frame_ids)
+  frame_id = frame_ids.get(earlier.size) else return false
   start = rows.size - frame.readings.size
   start >= 0
-    and are_rows_of(rows[..start], sensor, earlier)
-    and are_rows_of_frame(rows[start..], sensor, frame)
+    and are_rows_of(rows[..start], sensor, earlier, frame_ids)
+    and are_rows_of_frame(rows[start..], sensor, frame, frame_id)
 }
 
-pub spec fn are_rows_of_frame(rows: [NewReading], sensor: Str, frame: DecodedFrame) -> Bool {
+pub spec fn are_rows_of_frame(
+  rows: [NewReading],
+  sensor: Str,
+  frame: DecodedFrame,
+  frame_id: Int,
+) -> Bool {
   rows.size == frame.readings.size and every at, row in rows {
-    row.sensor == sensor
+    row.id == frame_id + at
+      and row.frame_id == frame_id
+      and row.sensor == sensor
       and row.field == frame.readings[at].field
       and row.time.micros() == frame.unix_seconds * 1_000_000
       and row.version == frame.version

@@ -63,7 +63,8 @@ fn check_parameters(request: Request, others: [Text] = []) {
   }
 }
 
-fn Search.query(self, person: SignedIn<Text>) -> db_query.Query {
+// Fails with 400 unless a search can have these conditions.
+fn Search.to_filter(self, person: SignedIn<Text>) -> Filter {
   var all = List<Filter>()
   if @sensor is some(name) { all.push(filters.compare("sensor", :equal, :text(name))) }
   if @field is some(name) { all.push(filters.compare("field", :equal, :text(name))) }
@@ -71,7 +72,9 @@ fn Search.query(self, person: SignedIn<Text>) -> db_query.Query {
   if @to is some(end) { all.push(before(end)) }
   if @filter is some(text) { all.push(parse_filter(text)) }
   if @saved is some(id) { all.push(searches.filter_of(person, id)) }
-  matching(:all_of(all))
+  filter = Filter.all_of(all)
+  check_filter(filter)
+  filter
 }
 
 // A Moment has whole microseconds, so a bound's may be a little earlier than the bound.
@@ -102,28 +105,31 @@ fn is_just_after_a_second(text: Str) -> Bool {
   dropped.get(dropped.skip(0, "0")) is some(next) and next.is_digit()
 }
 
+fn searchable_columns() -> List<db_query.FieldOf<access.Readings>> {
+  [
+    db_query.column("id", :int),
+    db_query.column("sensor", :text),
+    db_query.column("field", :text),
+    db_query.column("time", :time),
+    db_query.column("value", :decimal),
+    db_query.column("raw", :decimal),
+    db_query.column("version", :int),
+  ]
+}
+
 // Oldest first. Ties go by id, which keeps a version's frames and a frame's fields in order.
-// Fails with 400 if the filter names something that a reading doesn't have.
-fn matching(filter: Filter) -> db_query.Query {
+fn query_of(filter: Filter, columns: List<db_query.FieldOf<access.Readings>>) -> db_query.Query {
   db_query.build("readings", filter, [filters.Sort { path: ["time"] }], _ => {
-    db_query.table(
-      access.readings(),
-      fields: [
-        db_query.column("id", :int),
-        db_query.column("sensor", :text),
-        db_query.column("field", :text),
-        db_query.column("time", :time),
-        db_query.column("value", :decimal),
-        db_query.column("raw", :decimal),
-        db_query.column("version", :int),
-      ],
-      rule: filters.everything(),
-    )
+    db_query.table(access.readings(), fields: columns, rule: filters.everything())
   })
 }
 
-// Fails as a search with this filter would, without running it.
-pub fn check_filter(filter: Filter) { _ = matching(filter) }
+// Fails with 400 if the filter is too large, or names something that can't be searched.
+pub fn check_filter(filter: Filter) { _ = query_of(filter, searchable_columns()) }
+
+fn matching(filter: Filter) -> db_query.Query {
+  query_of(filter, searchable_columns() + [db_query.column("frame_id", :int)])
+}
 
 fn list(
   person: SignedIn<Text>,
@@ -132,12 +138,12 @@ fn list(
   paging: owned.Wanted<1000>,
 ) -> Page<Reading> {
   check_parameters(request, others: ["after", "limit"])
-  search.query(person).page<Reading>(paging.page())
+  matching(search.to_filter(person)).page<Reading>(paging.page())
 }
 
 fn download(person: SignedIn<Text>, edit out: http.Stream, request: Request, search: Search) {
   check_parameters(request)
-  query = search.query(person)
+  query = matching(search.to_filter(person))
   send_csv(edit out, "readings.csv", to => {
     var sheet = csv.Writer.for_people(',')
     sheet.write_row(["sensor", "field", "time", "value", "raw", "version"])
@@ -163,7 +169,7 @@ fn download_by_field(
   check_parameters(request)
 
   // The cast is what lets Postgres use the index reading_by_version.
-  found = search.query(person).rows<Found>().where("version::bigint = {version}")
+  found = matching(search.to_filter(person)).rows<Found>().where("version::bigint = {version}")
   var table = Pivot(versions.field_names(version))
   send_csv(edit out, "readings-{version}.csv", to => {
     var sheet = csv.Writer.for_people(',')

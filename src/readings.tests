@@ -84,7 +84,14 @@ test "a filter narrows a search, and a bad one is refused" {
     expect values_found(admin, "filter={filter}") == ["10", "-1.5", "20"]
     expect values_found(admin, "filter={filter}&sensor=north") == ["-1.5", "20"]
 
-    for bad in ["value >", "colour = 1", `value = "high"`, "sensors.any()", "value = $x"] {
+    for bad in [
+      "value >",
+      "colour = 1",
+      "frame_id = 1",
+      `value = "high"`,
+      "sensors.any()",
+      "value = $x",
+    ] {
       expect admin.get("/readings?filter={bad.percent_encode()}").status() == 400
     }
 

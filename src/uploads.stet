@@ -99,7 +99,9 @@ fn store_batch(edit tx: Tx, sensor: Sensor, bytes: [u8]) -> Receipt {
   // The database is sent the readings of the batch's whole frames, as this sensor's, and no others.
   claim before Tx.insert_all<Readings, sql.Everyone, NewReading>(_, _, items, _) {
     any decoder.decode(_, _) returned outcomes {
-      reading_rows.are_rows_of(items, sensor.name, outcomes)
+      any new_frame_ids(_, _) returned ids {
+        reading_rows.are_rows_of(items, sensor.name, outcomes, ids)
+      }
     }
   }
 
@@ -111,7 +113,7 @@ fn store_batch(edit tx: Tx, sensor: Sensor, bytes: [u8]) -> Receipt {
   }
 
   // Nothing else is sent to the database.
-  claim never uses db.Db except [Tx.insert_all, versions.named_in]
+  claim never uses db.Db except [Tx.insert_all, versions.named_in, new_frame_ids]
 
   // What's counted, and then decoded, is this body, with the schemas that it names.
   claim before decoder.count_readings(records, schemas) {
@@ -140,6 +142,7 @@ fn store_batch(edit tx: Tx, sensor: Sensor, bytes: [u8]) -> Receipt {
   claim if fails {
     batch.parse(bytes) failed _
       or versions.named_in failed _
+      or new_frame_ids failed _
       or Tx.insert_all failed _
       or any decoder.count_readings(_, _) returned count { count > 100_000 }
   }
@@ -175,10 +178,21 @@ fn parse(bytes: [u8]) -> List<Record> {
 
 // Returns how many readings it stored.
 fn store(edit tx: Tx, sensor: Sensor, outcomes: [Outcome]) -> Int {
-  rows = reading_rows.of(sensor.name, outcomes)
+  rows = reading_rows.of(sensor.name, outcomes, new_frame_ids(edit tx, outcomes.size))
   added = tx.insert_all(access.readings_from(sensor), rows)
   if added != rows.size { panic("the database adds every row") }
   added
+}
+
+// They come from the counter that held frames' ids do, so all frames sort in order of upload.
+fn new_frame_ids(edit tx: Tx, count: Size) -> List<Int> {
+  claim if succeeds { result.size == count }
+
+  ids = tx.execute_all<Int>(
+    "select nextval('reading_id_seq') as id from generate_series(1, {count}) order by id"
+  )
+  if ids.size != count { panic("the series has a row for each frame") }
+  ids
 }
 
 // Returns how many frames it held.
