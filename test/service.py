@@ -42,6 +42,12 @@ def running():
         server.wait()
 
 
+def sql(statements):
+    """Returns what the last one selects."""
+    psql = ["psql", "--no-psqlrc", "--quiet", "--tuples-only", "--no-align", os.environ["DATABASE_URL"]]
+    return subprocess.check_output([*psql, "--command", statements], text=True).strip()
+
+
 def register(admin, version, fields):
     call("POST", "/schemas", admin, {"version": version, "fields": fields}, 201)
 
