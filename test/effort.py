@@ -1,0 +1,81 @@
+#!/usr/bin/env python3
+"""A download mustn't read the same readings again for each of its pages, whatever its conditions
+are, however its readings' times are spread, and whatever Postgres believes about them. This counts
+what Postgres reads, since a download's time depends on the machine."""
+import re
+from urllib.parse import quote
+
+from service import add_sensor, call, register, running, sql
+
+FRAMES = 12_500  # With eight fields, that's 20 pages for each sensor.
+EACH_MINUTE, STUCK = "1800000000 + 60 * n", "0"
+IN_BURSTS = "1800000000 + 86400 * (n / 1000) + n % 1000"
+
+FILTERS = [
+    "true",
+    "sensor in ('east', 'west')",
+    "sensor = 'east' or (sensor = 'west' and value >= 0)",
+    "field in ('2.0', '2.1', '2.2', '2.3')",
+    "version = 2",
+    "value >= 100",
+    "sensor in ('unset-1', 'unset-2')",
+    "time < 1970-01-01T00:00:01Z",
+]
+
+
+def store(admin, sensor, version, seconds):
+    """Stores what an upload would, in much less time. `seconds` is the time of frame n."""
+    add_sensor(admin, sensor)
+    sql(f"""
+        with frame as (select nextval('reading_id_seq') as id, n from generate_series(1, {FRAMES}) n)
+        insert into reading (id, frame_id, sensor, field, time, version, raw, value)
+        select id + place, id, '{sensor}', '{version}.' || place, to_timestamp({seconds}), {version}, raw, raw
+        from frame, generate_series(0, 7) place, lateral (select {100 * (version - 1)} + n % 100 as raw) number
+        order by 1""")
+
+
+def read_so_far():
+    """Returns the rows, and the blocks of indexes. A session may not report those until it ends."""
+    sql("""
+        select pg_terminate_backend(pid, 30000) from pg_stat_activity
+        where datname = current_database() and usename = current_user and pid <> pg_backend_pid()""")
+    counts = sql("""
+        select seq_tup_read + idx_tup_fetch, idx_blks_read + idx_blks_hit
+        from pg_stat_user_tables join pg_statio_user_tables using (relid) where relid = 'reading'::regclass""")
+    return [int(count) for count in counts.split("|")]
+
+
+def wasteful_downloads(admin):
+    """Yields those that read more than a few passes over the table, or over its largest index, would."""
+    table_rows = int(sql("select count(*) from reading"))
+    index_blocks = int(sql("select pg_relation_size('reading_by_version') / current_setting('block_size')::int"))
+    expected_lines = {}
+    for text in FILTERS:
+        condition = re.sub(r"\d{4}-[-\d]+(T[:\d]+Z)?", lambda time: f"'{time[0]}{'' if time[1] else 'T00:00Z'}'", text)
+        counts = f"select count(*), count(distinct frame_id) filter (where version = 2) from reading where {condition}"
+        for path, count in zip(["/readings.csv", "/schemas/2/readings.csv"], sql(counts).split("|")):
+            expected_lines[path, text] = 1 + int(count)
+
+    after = read_so_far()
+    for (path, text), lines in expected_lines.items():
+        assert call("GET", f"{path}?filter={quote(text)}", admin).count(b"\n") == lines, (path, text)
+        before, after = after, read_so_far()
+        passes = max((after[0] - before[0]) / table_rows, (after[1] - before[1]) / index_blocks)
+        if passes > 4:
+            yield f"{path} made {passes:.0f} passes for {text}"
+
+
+with running() as (_, admin):
+    sql("alter table reading set (autovacuum_enabled = false)")
+    for version in [1, 2]:
+        register(admin, version, [{"name": f"{version}.{n}", "width": 8, "signed": False, "scale": 1} for n in range(8)])
+    store(admin, "old", 1, EACH_MINUTE)
+    sql("analyze reading")
+
+    # Postgres has seen none of these sensors, nor their version, fields or values, nor time 0.
+    for sensor, seconds in [("east", EACH_MINUTE), ("west", IN_BURSTS), ("unset-1", STUCK), ("unset-2", STUCK)]:
+        store(admin, sensor, 2, seconds)
+    untended = list(wasteful_downloads(admin))
+    sql("analyze reading")
+    analyzed = list(wasteful_downloads(admin))
+    assert not untended and not analyzed, "\n".join(["untended:", *untended, "analyzed:", *analyzed])
