@@ -48,6 +48,7 @@ None.
 - `from` and `to` are read to the nanosecond. A filter gets 400 if it has a time that's less than a microsecond after a whole second, even in quotes. A date in a filter is its midnight in UTC, so `time <= 2027-01-15` leaves out nearly all of that day.
 - A download has no size limit. Neither it nor a search of several pages is a snapshot. Each has every match that was stored when it began, and may have some that were stored since, even part of a batch.
 - Finding a page of a search or a download can take 30 s at most, so a filter that has to read a large table may need a sensor, a field or a time range too.
+- A download's time grows in step with the readings that it has to look through, whether or not the table has been analyzed. Where one second has over 5,000 matches, that may be all of that second's readings.
 - A download that fails partway is broken off, so the client gets an error and not a shorter file. So is a removed person's, within 30 s.
 - In a download, a name that a spreadsheet would run, or turn into a number or a date, has a ' before it, as `007` and `oct-1` do. Only English months are known, and a time with am or pm isn't marked. Values have all their digits, though a spreadsheet may round those of over 15.
 - An admin adds only operators and engineers. To add another admin, start the server with a new ADMIN_NAME.

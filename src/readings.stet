@@ -4,20 +4,20 @@ import error
 import filters { Filter }
 import json { Json }
 import sql { Row }
-import tasks
 import time { Timestamp }
 import url
-import server/db { Page }
-import server/db_query
+import server/db { Page, PageRequest }
+import server/db_query { FieldOf, Query }
 import server/http { Request, SignedIn }
 import server/owned
 import server/sheets
 import server/verbs { Verbs }
-import ./access
+import ./access { Readings }
 import ./pivot { Pivot }
 import ./schema { Version }
 import ./searches
 import ./versions
+import ./windows { Window }
 
 pub fn add_routes(edit router: http.Router<Text>) {
   router.read("GET /readings", list)
@@ -105,7 +105,7 @@ fn is_just_after_a_second(text: Str) -> Bool {
   dropped.get(dropped.skip(0, "0")) is some(next) and next.is_digit()
 }
 
-fn searchable_columns() -> List<db_query.FieldOf<access.Readings>> {
+fn searchable_columns() -> List<FieldOf<Readings>> {
   [
     db_query.column("id", :int),
     db_query.column("sensor", :text),
@@ -118,17 +118,19 @@ fn searchable_columns() -> List<db_query.FieldOf<access.Readings>> {
 }
 
 // Oldest first. Ties go by id, which keeps a version's frames and a frame's fields in order.
-fn query_of(filter: Filter, columns: List<db_query.FieldOf<access.Readings>>) -> db_query.Query {
+fn query_of(filter: Filter, rows: sql.Rows<Readings>, columns: List<FieldOf<Readings>>) -> Query {
   db_query.build("readings", filter, [filters.Sort { path: ["time"] }], _ => {
-    db_query.table(access.readings(), fields: columns, rule: filters.everything())
+    db_query.table(rows, fields: columns, rule: filters.everything())
   })
 }
 
 // Fails with 400 if the filter is too large, or names something that can't be searched.
-pub fn check_filter(filter: Filter) { _ = query_of(filter, searchable_columns()) }
+pub fn check_filter(filter: Filter) {
+  _ = query_of(filter, access.readings(), searchable_columns())
+}
 
-fn matching(filter: Filter) -> db_query.Query {
-  query_of(filter, searchable_columns() + [db_query.column("frame_id", :int)])
+fn matching(filter: Filter, rows: sql.Rows<Readings>) -> Query {
+  query_of(filter, rows, searchable_columns() + [db_query.column("frame_id", :int)])
 }
 
 fn list(
@@ -138,19 +140,21 @@ fn list(
   paging: owned.Wanted<1000>,
 ) -> Page<Reading> {
   check_parameters(request, others: ["after", "limit"])
-  matching(search.to_filter(person)).page<Reading>(paging.page())
+  matching(search.to_filter(person), access.readings()).page<Reading>(paging.page())
 }
 
 fn download(person: SignedIn<Text>, edit out: http.Stream, request: Request, search: Search) {
   check_parameters(request)
-  query = matching(search.to_filter(person))
+  filter = search.to_filter(person)
   send_csv(edit out, "readings.csv", to => {
     var sheet = csv.Writer.for_people(',')
     sheet.write_row(["sensor", "field", "time", "value", "raw", "version"])
-    each_page(
-      wanted => query.page<Reading>(wanted),
-      page => {
-        for reading in page.items { reading.write_to(edit sheet) }
+    windows.each_page(
+      rows_per_query,
+      (window, wanted) => page_by_id(filter, window, wanted),
+      reading => reading.time,
+      (readings, _) => {
+        for reading in readings { reading.write_to(edit sheet) }
         to.add(sheet.take_text())
       },
     )
@@ -167,9 +171,7 @@ fn download_by_field(
   search: Search,
 ) {
   check_parameters(request)
-
-  // The cast is what lets Postgres use the index reading_by_version.
-  found = matching(search.to_filter(person)).rows<Found>().where("version::bigint = {version}")
+  filter = search.to_filter(person)
   var table = Pivot(versions.field_names(version))
   send_csv(edit out, "readings-{version}.csv", to => {
     var sheet = csv.Writer.for_people(',')
@@ -177,12 +179,12 @@ fn download_by_field(
     sheet.write_row_with_nulls(header, nulls: [], kinds: header.map(name => format_of(name)))
     to.add(sheet.take_text())
 
-    // A Query's own pages can't seek to a sensor's name, so they'd read all of a time's readings.
-    each_page(
-      wanted => db.page<Found>(found, "time, sensor, id", wanted),
-      page => {
-        readings = page.items.map(item => item.reading)
-        for row in table.add_page(readings, is_last: page.next is none) {
+    windows.each_page(
+      rows_per_query,
+      (window, wanted) => page_by_sensor(version, filter, window, wanted),
+      found => found.reading.time,
+      (page, is_last) => {
+        for row in table.add_page(page.map(found => found.reading), is_last) {
           cells = table.cells(row)
           sheet.write_row_with_nulls(cells, nulls: [], kinds: [format_of(cells[0])])
 
@@ -204,19 +206,29 @@ fn send_csv(edit out: http.Stream, name: Str, fill: fn(edit http.BodyWriter) fai
 
 const rows_per_query = 5_000
 
-// A download has no limit on its size. It's sent a page at a time, so a slow client holds no
-// connection to the database.
-fn each_page<R>(
-  load: fn(db.PageRequest) -> Page<R> fails error.Error,
-  send: fn(Page<R>) fails error.Error,
-) {
-  var wanted = db.PageRequest { limit: rows_per_query }
-  loop {
-    page = tasks.limit_waits(30s, () => load(wanted))
-    send(page)
-    if page.next is none { return }
-    wanted.after = page.next
-  }
+fn page_by_id(filter: Filter, window: Window, wanted: PageRequest) -> Page<Reading> {
+  query = matching(filter, window.readings(wanted))
+  db.snapshot(tx => {
+    window.limit_plans(edit tx)
+    query.page_in<Reading>(edit tx, wanted)
+  })
+}
+
+fn page_by_sensor(
+  version: Version,
+  filter: Filter,
+  window: Window,
+  wanted: PageRequest,
+) -> Page<Found> {
+  // The cast is what lets Postgres use the index reading_by_version.
+  found =
+    matching(filter, window.readings(wanted)).rows<Found>().where("version::bigint = {version}")
+  db.snapshot(tx => {
+    window.limit_plans(edit tx)
+
+    // A Query's own pages can't seek to a sensor's name, so they'd read all of a time's readings.
+    tx.page<Found>(found, "time, sensor, id", wanted)
+  })
 }
 
 fn Reading.write_to(self, edit sheet: csv.Writer) {
