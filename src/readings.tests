@@ -100,6 +100,55 @@ test "a filter narrows a search, and a bad one is refused" {
   })
 }
 
+// Each but the first two has a time's digits, and no time.
+type Spelling = time | listed_time | number | double_quoted | single_quoted | field_name
+
+table Fraction           | digits: Str    | is_too_fine: Bool {
+  zero                   | "0000000"      | false
+  tenth_of_a_microsecond | "0000001"      | true
+  picosecond             | "000000000001" | true
+  microsecond            | "0000010"      | false
+}
+
+// What's on either side of the digits, inside quotes.
+table Padding | text: Str {
+  nothing     | ""
+  quotes      | "\"'`"
+  backslash   | "\\"
+  colon       | ":"
+}
+
+data Comparison { spelling: Spelling, fraction: Fraction, padding: Padding }
+
+fn Comparison.text(self) -> Text {
+  moment = "2027-01-15T08:00:47.{@fraction.digits}+05:30"
+  padded = "{@padding.text}{moment}{@padding.text}"
+  match @spelling {
+    :time => "{moment} < time"
+    :listed_time => "not time in (2027-01-15, {moment})"
+    :number => "47.{@fraction.digits} < value"
+    :double_quoted => "field = {quoted(padded, `"`)}"
+    :single_quoted => "field = {quoted(padded, "'")}"
+    :field_name => "{quoted(padded, "`")} = 1"
+  }
+}
+
+fn quoted(text: Str, quote: Str) -> Text {
+  "{quote}{text.replace("\\", "\\\\").replace(quote, "\\{quote}")}{quote}"
+}
+
+test "a filter is refused for a time just when it has one that would be misread" (
+  drawn: [Comparison; 3],
+) {
+  comparisons = drawn[..each(1..=3)]
+  text = comparisons.map(one => one.text()).join(" or ")
+  if comparisons.any(one => one.fraction.is_too_fine and one.spelling is :time | :listed_time) {
+    expect parse_filter(text) fails error.Error { status: 400, .. }
+  } else {
+    _ = parse_filter(text)
+  }
+}
+
 test "64-bit readings are stored and compared with all of their digits" {
   with_server(() => {
     admin = session_of("admin")
