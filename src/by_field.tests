@@ -207,3 +207,29 @@ test "a filter doesn't put two frames' values in one row" {
       == ["{row},9,", "{row},,8"]
   })
 }
+
+test "naming a crowded second or every sensor gives the same files as not naming them" {
+  set_time_limit(5m)
+  with_server(() => {
+    (admin, north, south) = start_holding()
+    register_two_bytes(admin)
+    records = [Record.marker(2)] + List.filled(3_000, frame(0, [9, 1])) + [frame(1, [2, 8])]
+    for sensor in [south, north] { expect send(sensor, records).status() == 200 }
+
+    for (path, rows_each, first, second) in [
+      ("/readings.csv", 2, "south", "north"),
+      ("/schemas/2/readings.csv", 1, "north", "south"),
+    ] {
+      stuck = sheet_of(admin.get("{path}?to=1970-01-01T00:00:01Z"))
+      expect stuck[1..].map(row => row[0])
+        == List.filled(3_000 * rows_each, "{first}") + List.filled(3_000 * rows_each, "{second}")
+      expect sheet_of(admin.get("{path}?filter={"time = 1970-01-01T00:00:00Z".percent_encode()}"))
+        == stuck
+
+      whole = sheet_of(admin.get(path))
+      expect whole.size == 1 + 6_002 * rows_each
+      expect sheet_of(admin.get("{path}?filter={`sensor in ("north", "south")`.percent_encode()}"))
+        == whole
+    }
+  })
+}
