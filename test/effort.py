@@ -7,7 +7,7 @@ from urllib.parse import quote
 
 from service import add_sensor, call, register, running, sql
 
-FRAMES = 12_500  # With eight fields, that's 20 pages for each sensor.
+FRAMES_PER_PAGE = 5_000 // 8
 EACH_MINUTE, STUCK = "1800000000 + 60 * n", "0"
 IN_BURSTS = "1800000000 + 86400 * (n / 1000) + n % 1000"
 
@@ -20,14 +20,20 @@ FILTERS = [
     "value >= 100",
     "sensor in ('unset-1', 'unset-2')",
     "time < 1970-01-01T00:00:01Z",
+    "time = 1970-01-01T00:00:00Z",
+    "not 1970-01-01 != time",
+    "time in (1970-01-01, 1970-01-01T00:00:00Z)",
+    "(time = 1970-01-01 and raw < 150) or (time = 1970-01-01 and raw > 150)",
+    "sensor = 'unset-1'",
+    "sensor in ('unset-1')",
 ]
 
 
-def store(admin, sensor, version, seconds):
+def store(admin, sensor, version, seconds, pages=20):
     """Stores what an upload would, in much less time. `seconds` is the time of frame n."""
     add_sensor(admin, sensor)
     sql(f"""
-        with frame as (select nextval('reading_id_seq') as id, n from generate_series(1, {FRAMES}) n)
+        with frame as (select nextval('reading_id_seq') as id, n from generate_series(1, {FRAMES_PER_PAGE * pages}) n)
         insert into reading (id, frame_id, sensor, field, time, version, raw, value)
         select id + place, id, '{sensor}', '{version}.' || place, to_timestamp({seconds}), {version}, raw, raw
         from frame, generate_series(0, 7) place, lateral (select {100 * (version - 1)} + n % 100 as raw) number
@@ -46,7 +52,7 @@ def read_so_far():
 
 
 def wasteful_downloads(admin):
-    """Yields those that read more than a few passes over the table, or over its largest index, would."""
+    """Yields those that read more than three passes over the table would, or two over its largest index."""
     table_rows = int(sql("select count(*) from reading"))
     index_blocks = int(sql("select pg_relation_size('reading_by_version') / current_setting('block_size')::int"))
     expected_lines = {}
@@ -60,9 +66,9 @@ def wasteful_downloads(admin):
     for (path, text), lines in expected_lines.items():
         assert call("GET", f"{path}?filter={quote(text)}", admin).count(b"\n") == lines, (path, text)
         before, after = after, read_so_far()
-        passes = max((after[0] - before[0]) / table_rows, (after[1] - before[1]) / index_blocks)
-        if passes > 4:
-            yield f"{path} made {passes:.0f} passes for {text}"
+        table_passes, index_passes = (after[0] - before[0]) / table_rows, (after[1] - before[1]) / index_blocks
+        if table_passes > 3 or index_passes > 2:
+            yield f"{path} made {table_passes:.1f} and {index_passes:.1f} passes for {text}"
 
 
 with running() as (_, admin):
@@ -73,8 +79,10 @@ with running() as (_, admin):
     sql("analyze reading")
 
     # Postgres has seen none of these sensors, nor their version, fields or values, nor time 0.
-    for sensor, seconds in [("east", EACH_MINUTE), ("west", IN_BURSTS), ("unset-1", STUCK), ("unset-2", STUCK)]:
-        store(admin, sensor, 2, seconds)
+    store(admin, "east", 2, EACH_MINUTE)
+    store(admin, "west", 2, IN_BURSTS)
+    store(admin, "unset-1", 2, STUCK, pages=38)
+    store(admin, "unset-2", 2, STUCK, pages=2)
     untended = list(wasteful_downloads(admin))
     sql("analyze reading")
     analyzed = list(wasteful_downloads(admin))
