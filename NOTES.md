@@ -45,7 +45,7 @@ None.
 - A batch that's sent twice without an idempotency key is stored twice.
 - A batch whose markers name about 2,000 of the largest versions gets 500 and stores nothing. One that has a whole frame for each marker can't name that many and still be within 100,000 readings.
 - Everyone who's signed in sees all readings. A saved search is its owner's alone, and is deleted with their account. Each person can have 1,000, with different names. Their ids come from one counter, so a gap shows how many the others have saved.
-- A saved search's name has 1 to 100 characters, and its filter up to 10,000. A search can make 499 comparisons in all, counting each value of an `in`, and gets 400 beyond that.
+- A saved search's name has 1 to 100 characters, and its filter up to 10,000. A search can make 499 comparisons in all, counting an `in` and each of its values, and gets 400 beyond that.
 - `from` and `to` are read to the nanosecond. A filter gets 400 if it has a time that's less than a microsecond after a whole second. A date in a filter is its midnight in UTC, so `time <= 2027-01-15` leaves out nearly all of that day.
 - A download has no size limit. Neither it nor a search of several pages is a snapshot. Each has every match that was stored when it began, and may have some that were stored since, even part of a batch.
 - Finding a page of a search or a download can take 30 s at most, so a filter that has to read a large table may need a sensor, a field or a time range too.

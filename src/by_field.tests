@@ -101,9 +101,13 @@ test "both downloads take a filter of 499 comparisons, and neither takes more" {
   with_server(() => {
     (admin, _, _) = start()
     for (count, status) in [(499, 200), (500, 400)] {
-      filter = List.filled_by(count, n => "raw = {n}").join(" or ").percent_encode()
-      for path in ["/readings.csv", "/schemas/2/readings.csv"] {
-        expect admin.get("{path}?filter={filter}").status() == status
+      numbers = List.filled_by(count, n => "raw = {n}").join(" or ")
+      dates = List.filled_by(count, n => "{2000 + n}-01-01")
+      listed = "time in ({dates[1..].join(",")})"  // The `in` counts as one.
+      for filter in [numbers, "time = {dates.join(" or time = ")}", listed] {
+        for path in ["/readings.csv", "/schemas/2/readings.csv"] {
+          expect admin.get("{path}?filter={filter.percent_encode()}").status() == status
+        }
       }
     }
   })

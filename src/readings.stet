@@ -18,6 +18,7 @@ import ./schema { Version }
 import ./searches
 import ./versions
 import ./windows { Window }
+import ./ranges
 
 pub fn add_routes(edit router: http.Router<Text>) {
   router.read("GET /readings", list)
@@ -136,19 +137,32 @@ fn searchable_columns() -> List<FieldOf<Readings>> {
 }
 
 // Oldest first. Ties go by id, which keeps a version's frames and a frame's fields in order.
-fn query_of(filter: Filter, rows: sql.Rows<Readings>, columns: List<FieldOf<Readings>>) -> Query {
-  db_query.build("readings", filter, [filters.Sort { path: ["time"] }], _ => {
-    db_query.table(rows, fields: columns, rule: filters.everything())
-  })
+fn query_of(
+  filter: Filter,
+  rows: sql.Rows<Readings>,
+  columns: List<FieldOf<Readings>>,
+  limits: db_query.Limits,
+) -> Query {
+  table = db_query.table(rows, fields: columns, rule: filters.everything())
+  db_query.build("readings", filter, [filters.Sort { path: ["time"] }], _ => table, limits)
 }
+
+const client_limits = db_query.Limits {}
 
 // Fails with 400 if the filter is too large, or names something that can't be searched.
 pub fn check_filter(filter: Filter) {
-  _ = query_of(filter, access.readings(), searchable_columns())
+  _ = query_of(filter, access.readings(), searchable_columns(), client_limits)
+}
+
+// `ranges.for_equalities` turns a comparison into two, at most two levels deeper.
+const limits_with_ranges = db_query.Limits {
+  max_terms: 2 * client_limits.max_terms,
+  max_depth: client_limits.max_depth + 2,
 }
 
 fn matching(filter: Filter, rows: sql.Rows<Readings>) -> Query {
-  query_of(filter, rows, searchable_columns() + [db_query.column("frame_id", :int)])
+  columns = searchable_columns() + [db_query.column("frame_id", :int)]
+  query_of(ranges.for_equalities(filter, "time"), rows, columns, limits_with_ranges)
 }
 
 fn list(
@@ -238,9 +252,12 @@ fn page_by_sensor(
   window: Window,
   wanted: PageRequest,
 ) -> Page<Found> {
+  // Across many seconds an equality is faster, since that can use the index reading_by_sensor.
+  seekable = if window.is_one_second() { ranges.for_equalities(filter, "sensor") } else { filter }
+
   // The cast is what lets Postgres use the index reading_by_version.
   found =
-    matching(filter, window.readings(wanted)).rows<Found>().where("version::bigint = {version}")
+    matching(seekable, window.readings(wanted)).rows<Found>().where("version::bigint = {version}")
   db.snapshot(tx => {
     window.limit_plans(edit tx)
 

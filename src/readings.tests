@@ -337,6 +337,28 @@ fn upload_two_pages() -> TestClient {
 
 const downloads: List<Text> = ["/readings.csv", "/schemas/1/readings.csv"]
 
+test "the longest and the deepest filters that can be saved work on every page of a download" {
+  set_time_limit(5m)
+  with_server(() => {
+    admin = upload_two_pages()
+    longest = List.filled(499, "sensor='north'").join(" or ")
+    var deepest = "time in (1970-01-01, 1970-01-02) and sensor = 'north'", id = 0
+    loop {
+      reply =
+        admin.post("/searches", json.object().put("name", "{id}").put("filter", deepest).finish())
+      if reply.status() == 400 { break }
+      id = reply.int_at("id")
+      deepest = if id % 2 == 1 { "raw < 0 or ({deepest})" } else { "raw >= 0 and ({deepest})" }
+    }
+
+    for path in downloads {
+      for query in ["filter={longest.percent_encode()}", "saved={id}"] {
+        expect sheet_of(admin.get("{path}?{query}")).size == 1 + rows_per_query + 1
+      }
+    }
+  })
+}
+
 type Trouble = nothing | database_down | database_stalls | server_killed
 
 test "a download that fails after its first page is broken off" {

@@ -117,6 +117,7 @@ type Term =
   | sensor_in(SensorName, SensorName)
   | field(FieldName)
   | time(Operator, Instant)
+  | time_in(Instant, Instant)
   | value(Operator, Value)
   | raw(Operator, Small)
   | version(Operator, Nibble)
@@ -126,6 +127,7 @@ fn Term.text(self) -> Text {
     :sensor_in(a, b) => "sensor in ({json.quote(a.text)}, {json.quote(b.text)})"
     :field(name) => "field = {json.quote(name.text)}"
     :time(operator, instant) => "time {operator.text} {instant.text()}"
+    :time_in(a, b) => "time in ({a.text()}, {b.text()})"
     :value(operator, value) => "value {operator.text} {decimal.text(value.hundredths, 2)}"
     :raw(operator, raw) => "raw {operator.text} {raw}"
     :version(operator, version) => "version {operator.text} {version}"
@@ -137,6 +139,7 @@ fn Term.holds(self, reading: Reading) -> Bool {
     :sensor_in(a, b) => reading.sensor == a.text or reading.sensor == b.text
     :field(name) => reading.field == name.text
     :time(operator, instant) => operator.holds(reading.ms, instant.ms)
+    :time_in(a, b) => reading.ms == a.ms or reading.ms == b.ms
     :value(operator, value) => operator.holds(reading.hundredths, value.hundredths)
     :raw(operator, raw) => operator.holds(reading.raw, raw)
     :version(operator, version) => operator.holds(reading.version, version)

@@ -19,6 +19,8 @@ fn Window.starting_at(first: u32, further_seconds: Size) -> Window {
   Window { first, last: u32(min(Int(first) + further_seconds, end_of_time)) }
 }
 
+pub fn Window.is_one_second(self) -> Bool { @first == @last }
+
 // For what follows a full page, which may have stopped partway through its last second. It's a
 // quarter wider than that page, so that the next is likely to be full too.
 fn Window.after_page(spanned: Window) -> Window {
@@ -77,7 +79,7 @@ pub fn Window.readings(self, wanted: PageRequest) -> sql.Rows<Readings> {
 // - Passing over a sensor's own index, since it takes a window's few reads for seeks on a disk.
 pub fn Window.limit_plans(self, edit tx: Tx) {
   if self == all_time { return }
-  may_sort = if @first == @last { "off" } else { "on" }
+  may_sort = if @is_one_second() { "off" } else { "on" }
   _ = tx.raw_rows("""
     select set_config('enable_seqscan', 'off', true),
       set_config('enable_sort', {may_sort}, true),
