@@ -16,11 +16,14 @@ import ./schema { Field }
 // The test database accepts any client, so its password is empty.
 pub fn test_keys() -> FakeKeys { FakeKeys.with_keys([("DATABASE_URL", "".bytes)]) }
 
-pub fn with_server(scene: fn()) {
+pub fn with_server(scene: fn()) { with_rows([], scene) }
+
+pub fn with_rows(inserts: [Sql], scene: fn()) {
   test_db.run(
     main.main,
     database.Migrations.steps,
     settings: ["ADMIN_NAME=admin", "ADMIN_PASSWORD={password_of("admin")}"],
+    inserts: inserts,
     scene,
   )
 }

@@ -2,7 +2,7 @@ import keys
 import tasks
 import server/scenarios { Reply, TestClient, anonymous, becomes_true, move_clock, set_peer, wait }
 import server/test_db
-import ./fixtures { encode, frame, signed, unsigned }
+import ./fixtures { encode, frame, signed, t0, unsigned }
 import ./scenes { add_sensor, send, session_of, try_registering, with_new_key, with_server }
 
 with scenarios, Keys, keys.KeyChecks = scenes.test_keys()
@@ -426,5 +426,32 @@ test "an upload whose key is revoked during a slow body gets 503, and stores and
     expect reply.status() == 503 and reply.header("retry-after") != ""
     expect send(north, records).status() == 401
     expect stored() == [] and held() == []
+  })
+}
+
+// ## A thousand versions at most
+
+// Registering each by its own request would take much longer.
+const versions_1000_to_2000: Sql = """
+  insert into schema_version
+  select n, '[\{"name": "level", "width": 8, "signed": false, "scale": "1"}]'
+  from generate_series(1000, 2000) n
+  """
+
+fn markers(first: Int, count: Size) -> List<Record> {
+  List.filled_by(count, n => Record.marker(first + n))
+}
+
+test "a batch that names over 1,000 registered versions is refused whole" {
+  scenes.with_rows([versions_1000_to_2000], () => {
+    north = under_key(add_sensor(session_of("admin"), "north"), "batch-1")
+    records = markers(1000, 1_001) + [frame(t0, [7]), :marker(9), frame(t0, [7])]
+    refusal = send(north, records)
+    expect refusal.status() == 413 and refusal.text_at("code") == "too_many_versions"
+    expect stored() == [] and held() == []
+
+    expect send(north, records[1..]).body == `{"frames":2,"readings":1,"held":1,"rejected":[]}`
+    repeated = List.filled(5_000, Record.marker(1000)) + [frame(t0, [7])]
+    expect send(under_key(north, "batch-2"), repeated).int_at("readings") == 1
   })
 }

@@ -1,0 +1,30 @@
+#!/usr/bin/env python3
+"""Sends batches that name as many of the largest versions as a batch may, and more."""
+import json
+
+from service import add_sensor, call, download, frame, marker, pages, register, running, sql, upload
+
+T = 1_800_000_000
+
+
+def register_copies(admin, versions, width, scale):
+    """Registering each by its own request would take much longer."""
+    names = ["\N{THERMOMETER}" * 61 + f"{n:03}" for n in range(500)]
+    register(admin, versions[0], [{"name": name, "width": width, "signed": True, "scale": scale} for name in names])
+    sql(f"""
+        insert into schema_version select n, fields
+        from schema_version, generate_series({versions[1]}, {versions[-1]}) n where version = {versions[0]}""")
+
+
+def markers(versions):
+    return b"".join(map(marker, versions))
+
+
+with running() as (_, admin):
+    register_copies(admin, range(2_200), 8, "1")
+    key = add_sensor(admin, "s" * 64)
+
+    refusal = call("POST", "/batches", key, markers(range(2_200)) + frame(T, bytes(500)), 413)
+    assert json.loads(refusal)["code"] == "too_many_versions"
+    assert download(admin, "") == [] and pages(admin, "/held") == []
+    assert upload(key, markers(range(1_000)) + frame(T, bytes(500)))["readings"] == 500
