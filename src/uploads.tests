@@ -455,3 +455,21 @@ test "a batch that names over 1,000 registered versions is refused whole" {
     expect send(under_key(north, "batch-2"), repeated).int_at("readings") == 1
   })
 }
+
+type NearLimit = Int where 999 <= it <= 1_001
+type Unregistered = Int where 0 <= it <= 10_000
+type Repeats = Int where 1 <= it <= 10
+
+test "only the different registered versions that a batch names count toward its limit" (
+  registered: NearLimit,
+  repeats: Repeats,
+  unregistered: Unregistered,
+) {
+  set_time_limit(5m)
+  scenes.with_rows([versions_1000_to_2000], () => {
+    var records = markers(3000, unregistered)
+    for _ in 0..repeats { records.append(markers(1000, registered)) }
+    reply = send(add_sensor(session_of("admin"), "north"), records + [frame(t0, [7])])
+    expect (reply.status(), stored().size) == if registered > 1_000 { (413, 0) } else { (200, 1) }
+  })
+}

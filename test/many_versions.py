@@ -1,6 +1,7 @@
 #!/usr/bin/env python3
 """Sends batches that name as many of the largest versions as a batch may, and more."""
 import json
+from concurrent.futures import ThreadPoolExecutor
 
 from service import add_sensor, call, download, frame, marker, pages, register, running, sql, upload
 
@@ -28,3 +29,12 @@ with running() as (_, admin):
     assert json.loads(refusal)["code"] == "too_many_versions"
     assert download(admin, "") == [] and pages(admin, "/held") == []
     assert upload(key, markers(range(1_000)) + frame(T, bytes(500)))["readings"] == 500
+
+    # One batch can be at every limit together.
+    register_copies(admin, range(3_000, 4_000), 1, "0.000000000000000000123456789012345678")
+    fullest = markers(range(3_000, 4_000)) + frame(T, b"\xff" * 63) * 200 + marker(9_999)
+    held = (65_536 - len(fullest)) // len(frame(T, b""))
+    assert upload(key, fullest + frame(T, b"") * held) == {"frames": 200 + held, "readings": 100_000, "held": held, "rejected": []}
+    with ThreadPoolExecutor(4) as pool:
+        receipts = pool.map(lambda _: upload(key, markers(range(1_000)) + frame(T, bytes(500))), range(4))
+        assert [receipt["readings"] for receipt in receipts] == [500] * 4
