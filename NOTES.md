@@ -43,7 +43,7 @@ None.
 - An upload counts toward its sensor's four from when its whole body has arrived until it ends, however it ends. A retry counts too, and can get 429 though its batch is stored. The 429's `Retry-After` is 1 second. A revoked key gets 401 instead.
 - A frame's time is the sensor's word, and isn't compared with the server's clock.
 - A batch that's sent twice without an idempotency key is stored twice.
-- A batch whose markers name about 2,000 of the largest versions gets 500 and stores nothing. One that has a whole frame for each marker can't name that many and still be within 100,000 readings.
+- A registered version counts toward a batch's 1,000 even if no frame follows its marker. A batch that's over both that limit and the one on readings gets `too_many_versions`.
 - Everyone who's signed in sees all readings. A saved search is its owner's alone, and is deleted with their account. Each person can have 1,000, with different names. Their ids come from one counter, so a gap shows how many the others have saved.
 - A saved search's name has 1 to 100 characters, and its filter up to 10,000. A search can make 499 comparisons in all, counting an `in` and each of its values, and gets 400 beyond that.
 - `from` and `to` are read to the nanosecond. A filter gets 400 if it has a time that's less than a microsecond after a whole second. A date in a filter is its midnight in UTC, so `time <= 2027-01-15` leaves out nearly all of that day.

@@ -113,7 +113,22 @@ fn store_batch(edit tx: Tx, sensor: Sensor, bytes: [u8]) -> Receipt {
   }
 
   // Nothing else is sent to the database.
-  claim never uses db.Db except [Tx.insert_all, versions.named_in, new_frame_ids]
+  claim never uses db.Db except [
+    Tx.insert_all,
+    versions.count_registered,
+    versions.named_in,
+    new_frame_ids,
+  ]
+
+  // No schema is loaded for a batch that names over 1,000 registered versions.
+  claim before versions.named_in(_, records) {
+    any batch.versions_named(given) returned named {
+      given == records
+        and (named.size <= 1_000 or any versions.count_registered(_, asked) returned count {
+          asked == named and count <= 1_000
+        })
+    }
+  }
 
   // What's counted, and then decoded, is this body, with the schemas that it names.
   claim before decoder.count_readings(records, schemas) {
@@ -141,20 +156,38 @@ fn store_batch(edit tx: Tx, sensor: Sensor, bytes: [u8]) -> Receipt {
   // Nothing else refuses a batch. In particular, a rejected or a held frame doesn't.
   claim if fails {
     batch.parse(bytes) failed _
+      or versions.count_registered failed _
       or versions.named_in failed _
       or new_frame_ids failed _
       or Tx.insert_all failed _
       or any decoder.count_readings(_, _) returned count { count > 100_000 }
+      or any versions.count_registered(_, _) returned count { count > 1_000 }
   }
 
   claim if succeeds { result.readings <= 100_000 }
 
   records = parse(bytes)
+  check_version_count(edit tx, records)
   schemas = versions.named_in(edit tx, records)
   if decoder.count_readings(records, schemas) > max_readings { fail too_many_readings() }
   outcomes = decoder.decode(records, schemas)
   stored = store(edit tx, sensor, outcomes)
   Receipt.of(outcomes, stored, held: hold(edit tx, sensor, outcomes))
+}
+
+// A batch's schemas are all in memory at once, and a request has no room for many more of the
+// largest.
+const max_versions = 1_000
+
+fn check_version_count(edit tx: Tx, records: [Record]) {
+  named = batch.versions_named(records)
+  if named.size > max_versions and versions.count_registered(edit tx, named) > max_versions {
+    fail error.new(
+      413,
+      "a batch can name {max_versions} registered versions at most",
+      code: "too_many_versions",
+    )
+  }
 }
 
 // A body of one-bit fields could hold five times as many, which take too long to store while a

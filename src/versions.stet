@@ -5,6 +5,7 @@ import json { Json }
 import sql { Row }
 import server/db { Page, Tx }
 import server/http { Created, SignedIn }
+import server/row
 import server/verbs { Verbs }
 import ./access { Engineer, Paging }
 import ./batch { Record }
@@ -63,6 +64,11 @@ pub fn field_names(version: Version) -> List<Text> {
 
 fn load(version: Version) -> Stored {
   error.found(db.one<Stored>("select * from {access.versions()} where version = {version}"))
+}
+
+// A version counts once, however often it's listed.
+pub fn count_registered(edit tx: Tx, named: [Version]) -> Int {
+  row.required(tx.one<Int>("select count(*) from {access.versions()} where version = any({named})"))
 }
 
 // The core's other requests wait while a query's versions are parsed.
