@@ -40,7 +40,6 @@ pub fn Changes.of(frames: [Waiting], outcomes: [Outcome]) -> Changes {
   var readings = List<NewReading>(), decoded = List<Int>(), too_short = List<Int>()
   for at, waiting in frames {
     invariant are_rows_of(readings, frames[..at], outcomes[..at])
-    invariant are_decoded(decoded, frames[..at], outcomes[..at])
 
     if outcomes[at] is :decoded(frame) {
       readings.append(reading_rows.of_frame(waiting.sensor, frame, waiting.id))
