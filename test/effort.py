@@ -1,11 +1,11 @@
-#!/usr/bin/env python3
 """A download mustn't read the same readings again for each of its pages, whatever its conditions
 are, however its readings' times are spread, and whatever Postgres believes about them. This counts
-what Postgres reads, since a download's time depends on the machine."""
+what Postgres reads, since a download's time depends on the machine. The scripts effort_untended.py
+and effort_analyzed.py run it."""
 import re
 from urllib.parse import quote
 
-from service import add_sensor, call, register, running, sql
+from service import add_sensor, call, register, sql
 
 FRAMES_PER_PAGE = 5_000 // 8
 EACH_MINUTE, STUCK = "1800000000 + 60 * n", "0"
@@ -71,7 +71,7 @@ def wasteful_downloads(admin):
             yield f"{path} made {table_passes:.1f} and {index_passes:.1f} passes for {text}"
 
 
-with running() as (_, admin):
+def fill(admin):
     sql("alter table reading set (autovacuum_enabled = false)")
     for version in [1, 2]:
         register(admin, version, [{"name": f"{version}.{n}", "width": 8, "signed": False, "scale": 1} for n in range(8)])
@@ -83,7 +83,8 @@ with running() as (_, admin):
     store(admin, "west", 2, IN_BURSTS)
     store(admin, "unset-1", 2, STUCK, pages=38)
     store(admin, "unset-2", 2, STUCK, pages=2)
-    untended = list(wasteful_downloads(admin))
-    sql("analyze reading")
-    analyzed = list(wasteful_downloads(admin))
-    assert not untended and not analyzed, "\n".join(["untended:", *untended, "analyzed:", *analyzed])
+
+
+def check_downloads(admin):
+    wasteful = list(wasteful_downloads(admin))
+    assert not wasteful, "\n".join(wasteful)
