@@ -2,19 +2,16 @@ import keys
 import server/scenarios { TestClient, becomes_true, kill, set_peer, wait }
 import server/test_db
 import ./batch { Record }
-import ./fixtures { frame, late_fields, mixed_batch, t0, unsigned }
+import ./fixtures { frame, mixed_batch, t0, unsigned }
 import ./scenes {
-  held_frames, held_pairs, row_count, send, sheet_of, start_holding, try_registering, values_found,
-  wait_for_decoding, with_new_key, with_server,
+  held_frames, held_pairs, register_late_fields, register_two_bytes, row_count, send,
+  set_up_two_sensors, sheet_of, try_registering, under_key, values_found, wait_for_decoding,
+  with_new_key, with_server,
 }
 
 with scenarios, Keys, keys.KeyChecks = scenes.test_keys()
 
 const mixed_values: List<Text> = ["5", "-1.25", "5", "-1.25", "3.30", "1", "25.00", "10.23"]
-
-fn register_late(admin: TestClient) {
-  expect try_registering(admin, 2, late_fields()).status() == 201
-}
 
 fn register_byte(admin: TestClient, version: Int) {
   expect try_registering(admin, version, [unsigned("level", 8)]).status() == 201
@@ -22,10 +19,10 @@ fn register_byte(admin: TestClient, version: Int) {
 
 test "held frames are decoded once their version is registered, and a short one stays" {
   with_server(() => {
-    (admin, north, south) = start_holding()
-    retrying = north.with_header("idempotency-key", "a")
+    (admin, north, south) = set_up_two_sensors()
+    retrying = under_key(north, "a")
     receipt = send(retrying, mixed_batch()).body
-    register_late(admin)
+    register_late_fields(admin)
     wait_for_decoding(admin)
 
     expect send(retrying, mixed_batch()).body == receipt
@@ -53,7 +50,7 @@ test "held frames are decoded once their version is registered, and a short one 
 
 test "only the registered version's frames are decoded, and ties keep their order" {
   with_server(() => {
-    (admin, north, _) = start_holding()
+    (admin, north, _) = set_up_two_sensors()
     records: List<Record> = [
       :marker(10),
       frame(t0, [1]),
@@ -71,9 +68,9 @@ test "only the registered version's frames are decoded, and ties keep their orde
 
 test "a held frame's readings come before those of a later upload that was decoded first" {
   with_server(() => {
-    (admin, north, _) = start_holding()
+    (admin, north, _) = set_up_two_sensors()
     expect send(north, [:marker(2), frame(t0, [1, 2]), frame(t0, [3, 4])]).int_at("held") == 2
-    expect try_registering(admin, 2, [unsigned("a", 8), unsigned("b", 8)]).status() == 201
+    register_two_bytes(admin)
     expect send(north, [:marker(2), frame(t0, [5, 6])]).int_at("readings") == 2
     expect values_found(admin, "") == ["5", "6"]
 
@@ -84,7 +81,7 @@ test "a held frame's readings come before those of a later upload that was decod
 
 test "frames with the most fields each have room for their readings' ids" {
   with_server(() => {
-    (admin, north, _) = start_holding()
+    (admin, north, _) = set_up_two_sensors()
     size = versions.max_fields
     payloads = [List.filled(size, u8(1)), List.filled(size, u8(2))]
     expect send(north, [:marker(2), frame(t0, payloads[0]), frame(t0, payloads[1])]).status() == 200
@@ -98,11 +95,11 @@ test "frames with the most fields each have room for their readings' ids" {
 
 test "a sensor's frames are decoded after its key is revoked or replaced" {
   with_server(() => {
-    (admin, north, south) = start_holding()
+    (admin, north, south) = set_up_two_sensors()
     for sensor in [north, south] { expect send(sensor, mixed_batch()).int_at("held") == 3 }
     _ = with_new_key(admin, "north")
     expect admin.delete("/sensors/south/key").status() == 204
-    register_late(admin)
+    register_late_fields(admin)
     wait_for_decoding(admin)
     for name in ["north", "south"] { expect values_found(admin, "sensor={name}") == mixed_values }
   })
@@ -110,7 +107,7 @@ test "a sensor's frames are decoded after its key is revoked or replaced" {
 
 test "more short frames than a turn takes don't cost the later ones their readings" {
   with_server(() => {
-    (admin, north, _) = start_holding()
+    (admin, north, _) = set_up_two_sensors()
     short = List.filled(frames_per_turn + 1, frame(0, []))
     expect send(north, [:marker(2)] + short + [frame(1, [7])]).status() == 200
     register_byte(admin, 2)
@@ -122,7 +119,7 @@ test "more short frames than a turn takes don't cost the later ones their readin
 
 test "a long backlog holds up neither a later version nor its sensor's four uploads" {
   with_server(() => {
-    (admin, north, _) = start_holding()
+    (admin, north, _) = set_up_two_sensors()
     long = List.filled(30 * frames_per_turn, frame(0, []))
     expect send(north, [:marker(2)] + long + [:marker(3), frame(1, [7])]).status() == 200
     set_peer("sql", :slow(50ms))
@@ -138,7 +135,7 @@ test "a long backlog holds up neither a later version nor its sensor's four uplo
 
 test "no frame is left waiting if its upload and the registration overlap" {
   with_server(() => {
-    (admin, north, _) = start_holding()
+    (admin, north, _) = set_up_two_sensors()
     set_peer("sql", :slow(10ms))
     lead = each(-80ms, -60ms, -40ms, -20ms, 0ms, 20ms, 40ms, 60ms, 80ms)
     (receipt, _) = tasks.all(
@@ -148,7 +145,7 @@ test "no frame is left waiting if its upload and the registration overlap" {
       },
       () => {
         wait(max(lead, 0s))
-        register_late(admin)
+        register_late_fields(admin)
       },
     )
     expect [(3, 2), (0, 8)].has((receipt.int_at("held"), receipt.int_at("readings")))
@@ -159,9 +156,9 @@ test "no frame is left waiting if its upload and the registration overlap" {
 
 test "decoding goes on at once after a kill or a long outage" {
   with_server(() => {
-    (admin, north, _) = start_holding()
+    (admin, north, _) = set_up_two_sensors()
     expect send(north, mixed_batch()).status() == 200
-    register_late(admin)
+    register_late_fields(admin)
     expect row_count("reading") == 2
     if each(true, false) {
       kill()
@@ -179,9 +176,9 @@ test "decoding goes on at once after a kill or a long outage" {
 
 fn check_decoding_with_faults(replay: Str) {
   with_server(() => {
-    (admin, north, _) = start_holding()
+    (admin, north, _) = set_up_two_sensors()
     expect send(north, mixed_batch()).status() == 200
-    register_late(admin)
+    register_late_fields(admin)
     simulate(replay: replay, () => wait(1.5s))
     state = test_db.rows("select (select count(*) from reading) || ' ' || count(*) from held_frame")
     expect state == [["2 3"]] or state == [["8 1"]]

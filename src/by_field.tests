@@ -2,10 +2,10 @@
 import keys
 import server/scenarios { TestClient, anonymous }
 import ./batch { Record }
-import ./fixtures { frame, late_fields, signed, t0, unsigned }
+import ./fixtures { frame, signed, t0, unsigned }
 import ./scenes {
-  add_sensor, hire, register_two_bytes, send, sheet_of, start_holding, try_registering,
-  wait_for_decoding, with_server,
+  add_sensor, hire, register_late_fields, register_two_bytes, send, set_up_two_sensors, sheet_of,
+  try_registering, try_saving, wait_for_decoding, with_server,
 }
 
 with scenarios, Keys, keys.KeyChecks = scenes.test_keys()
@@ -22,8 +22,8 @@ fn north_batch() -> List<Record> {
 
 // Registers version 2 as well, and returns the admin and the sensors "north" and "south".
 fn start() -> (TestClient, TestClient, TestClient) {
-  (admin, north, south) = start_holding()
-  expect try_registering(admin, 2, late_fields()).status() == 201
+  (admin, north, south) = set_up_two_sensors()
+  register_late_fields(admin)
   (admin, north, south)
 }
 
@@ -60,7 +60,7 @@ test "a version's download has a column for each field, and a row for each senso
 test "conditions empty the cells that don't meet them, and leave the columns" {
   with_server(() => {
     otto = upload_both()
-    id = otto.post("/searches", `{"name":"high","filter":"value > 4"}`).int_at("id")
+    id = try_saving(otto, "high", "value > 4").int_at("id")
     for query in ["filter={"value > 4".percent_encode()}", "saved={id}"] {
       expect lines_of(otto, 2, query) == [
         header,
@@ -115,11 +115,11 @@ test "both downloads take a filter of 499 comparisons, and neither takes more" {
 
 test "a version with held frames has no download until it's registered" {
   with_server(() => {
-    (admin, north, _) = start_holding()
+    (admin, north, _) = set_up_two_sensors()
     expect send(north, north_batch()).int_at("held") == 2
     expect admin.get("/schemas/2/readings.csv").status() == 404
 
-    expect try_registering(admin, 2, late_fields()).status() == 201
+    register_late_fields(admin)
     wait_for_decoding(admin)
     expect lines_of(admin, 2) == [
       header,
@@ -131,7 +131,7 @@ test "a version with held frames has no download until it's registered" {
 
 test "names are marked in the header too, and a field may be called time" {
   with_server(() => {
-    (admin, _, _) = start_holding()
+    (admin, _, _) = set_up_two_sensors()
     bytes = ["time", "=a", "wind, gust", "007"].map(name => unsigned(name, 8))
     expect try_registering(admin, 3, bytes + [signed("tiny", 64, "1e-36")]).status() == 201
     payload: List<u8> = [1, 2, 3, 4] + List.filled(8, u8(0xFF))
@@ -168,9 +168,9 @@ test "a row stays whole where a page ends inside it" {
 
 test "frames of one sensor and time get a row each, in order of upload, so that none is lost" {
   with_server(() => {
-    (admin, north, _) = start_holding()
+    (admin, north, _) = set_up_two_sensors()
     expect send(north, [:marker(2), frame(t0, cold)]).int_at("held") == 1
-    expect try_registering(admin, 2, late_fields()).status() == 201
+    register_late_fields(admin)
     expect send(north, [:marker(2), frame(t0, warm)]).status() == 200
     wait_for_decoding(admin)
 
@@ -193,7 +193,7 @@ type Arrival = one_batch | three_batches | first_held
 test "a filter doesn't put two frames' values in one row" {
   arrival = each(Arrival.all)
   with_server(() => {
-    (admin, north, _) = start_holding()
+    (admin, north, _) = set_up_two_sensors()
     var frames: List<Record> = [frame(t0, [9, 1]), frame(t0, [2, 8]), frame(t0, [3, 3])]
     if arrival is :first_held {
       expect send(north, [:marker(2), frames.remove(0)]).int_at("held") == 1
@@ -215,7 +215,7 @@ test "a filter doesn't put two frames' values in one row" {
 test "naming a crowded second or every sensor gives the same files as not naming them" {
   set_time_limit(5m)
   with_server(() => {
-    (admin, north, south) = start_holding()
+    (admin, north, south) = set_up_two_sensors()
     register_two_bytes(admin)
     records = [Record.marker(2)] + List.filled(3_000, frame(0, [9, 1])) + [frame(1, [2, 8])]
     for sensor in [south, north] { expect send(sensor, records).status() == 200 }

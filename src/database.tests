@@ -2,9 +2,11 @@ import keys
 import sql
 import server/scenarios
 import server/test_db
-import ./fixtures { mixed_batch, unsigned }
-import ./main
-import ./scenes { send, session_of, try_registering, upload_sample, with_new_key, with_server }
+import ./fixtures { frame, mixed_batch, t0, unsigned }
+import ./scenes {
+  send, session_of, sheet_of, try_registering, under_key, upload_sample, values_found,
+  wait_for_decoding, with_database, with_new_key, with_server,
+}
 
 with scenarios, Keys, keys.KeyChecks = scenes.test_keys()
 
@@ -48,6 +50,12 @@ test "the database refuses to rewrite or delete a reading, a version or a sensor
   })
 }
 
+// ## Older builds' data
+
+// How many of the migrations each older build had.
+const migrations_before_held_frames = 16  // The next is `space_reading_ids`.
+const migrations_before_frame_ids = 20    // The next is `add_reading_frame_id`.
+
 // What the last build without held frames saved when north sent `mixed_batch` under the idempotency
 // key "old". The library encrypts the receipt.
 const old_rows: Sql = """
@@ -73,19 +81,18 @@ const old_rows: Sql = """
   """
 
 test "a retry gets its first reply, even one from before frames were held" {
-  settings = ["ADMIN_NAME=admin", "ADMIN_PASSWORD={scenes.password_of("admin")}"]
-  test_db.run(main.main, Migrations.steps[..16], settings: settings, inserts: [old_rows], () => {
+  with_database(migrations_before_held_frames, [old_rows], () => {
     admin = session_of("admin")
     north = with_new_key(admin, "north")
-    expect send(north.with_header("idempotency-key", "old"), mixed_batch()).body
+    expect send(under_key(north, "old"), mixed_batch()).body
       == `{"frames":4,"readings":2,"rejected":[{"frame":1,"reason":"unknown_version"},`
         + `{"frame":2,"reason":"unknown_version"},{"frame":3,"reason":"unknown_version"}]}`
     expect test_db.rows("select id from held_frame") == []
-    expect scenes.values_found(admin, "") == ["5", "-1.25"]
+    expect values_found(admin, "") == ["5", "-1.25"]
 
     // New readings still come after the old ones.
-    expect send(north, [:marker(1), fixtures.frame(fixtures.t0, [0x21, 0x90])]).status() == 200
-    expect scenes.values_found(admin, "") == ["5", "-1.25", "1", "25.00"]
+    expect send(north, [:marker(1), frame(t0, [0x21, 0x90])]).status() == 200
+    expect values_found(admin, "") == ["5", "-1.25", "1", "25.00"]
   })
 }
 
@@ -103,26 +110,17 @@ const rows_without_frames: Sql = """
   """
 
 test "an older build's readings keep their rows, and share none with newer frames" {
-  settings = ["ADMIN_NAME=admin", "ADMIN_PASSWORD={scenes.password_of("admin")}"]
-  test_db.run(
-    main.main,
-    Migrations.steps[..20],
-    settings: settings,
-    inserts: [rows_without_frames],
-    () => {
-      admin = session_of("admin")
-      expect send(with_new_key(admin, "north"), [:marker(2), fixtures.frame(0, [4, 6])]).status()
-        == 200
-      scenes.wait_for_decoding(admin)
-      for (filter, rows) in [
-        ("true", "9,1 2,8 7,3 4,6"),
-        ("value > 4", "9,8 7, ,6"),
-        ("value in (2, 3)", "2, ,3"),
-      ] {
-        sheet =
-          scenes.sheet_of(admin.get("/schemas/2/readings.csv?filter={filter.percent_encode()}"))
-        expect sheet[1..].map(row => row[2..].join(",")).join(" ") == rows
-      }
-    },
-  )
+  with_database(migrations_before_frame_ids, [rows_without_frames], () => {
+    admin = session_of("admin")
+    expect send(with_new_key(admin, "north"), [:marker(2), frame(0, [4, 6])]).status() == 200
+    wait_for_decoding(admin)
+    for (filter, rows) in [
+      ("true", "9,1 2,8 7,3 4,6"),
+      ("value > 4", "9,8 7, ,6"),
+      ("value in (2, 3)", "2, ,3"),
+    ] {
+      sheet = sheet_of(admin.get("/schemas/2/readings.csv?filter={filter.percent_encode()}"))
+      expect sheet[1..].map(row => row[2..].join(",")).join(" ") == rows
+    }
+  })
 }

@@ -1,17 +1,17 @@
 import keys
 import tasks
 import server/scenarios { anonymous, set_peer, wait }
-import ./fixtures { encode, frame, late_fields, mixed_batch, t0 }
+import ./fixtures { encode, frame, mixed_batch, t0 }
 import ./scenes {
-  held_frames, held_pairs, hire, send, start_holding, try_registering, values_found,
-  wait_for_decoding, with_server,
+  held_frames, held_pairs, hire, register_late_fields, send, set_up_two_sensors, under_key,
+  values_found, wait_for_decoding, with_server,
 }
 
 with scenarios, Keys, keys.KeyChecks = scenes.test_keys()
 
 test "frames for a version that isn't registered are listed, oldest first" {
   with_server(() => {
-    (admin, north, _) = start_holding()
+    (admin, north, _) = set_up_two_sensors()
     expect send(north, mixed_batch()).body == `{"frames":4,"readings":2,"held":3,"rejected":[]}`
     expect values_found(admin, "") == ["5", "-1.25"]
     expect admin.get("/held").json_at("items")
@@ -31,7 +31,7 @@ test "frames for a version that isn't registered are listed, oldest first" {
 
 test "an empty payload is held, but not a rejected frame or one in a refused batch" {
   with_server(() => {
-    (admin, north, south) = start_holding()
+    (admin, north, south) = set_up_two_sensors()
     reply = send(north, [
       frame(t0, [0xBF, 0xEC]),
       :marker(9),
@@ -52,7 +52,7 @@ test "an empty payload is held, but not a rejected frame or one in a refused bat
 
 test "pairs go by sensor and then by version, and tied frames by their order of upload" {
   with_server(() => {
-    (admin, north, south) = start_holding()
+    (admin, north, south) = set_up_two_sensors()
     latest: u32 = 4_294_967_295
     expect send(south, [:marker(65_535), frame(latest, [1]), :marker(0), frame(0, [2])]).status()
       == 200
@@ -76,7 +76,7 @@ test "pairs go by sensor and then by version, and tied frames by their order of 
 
 test "anyone who's signed in can look, and a pair with no frames gets 404" {
   with_server(() => {
-    (_, north, _) = start_holding()
+    (_, north, _) = set_up_two_sensors()
     expect send(north, mixed_batch()).status() == 200
     otto = hire("otto", "operator")
     for path in ["/held", "/held/north/2"] {
@@ -92,7 +92,7 @@ test "anyone who's signed in can look, and a pair with no frames gets 404" {
 
 test "only an engineer discards a pair's frames, which are then never decoded" {
   with_server(() => {
-    (admin, north, south) = start_holding()
+    (admin, north, south) = set_up_two_sensors()
     (eve, otto) = (hire("eve", "engineer"), hire("otto", "operator"))
     for sensor in [north, south] { expect send(sensor, mixed_batch()).int_at("held") == 3 }
     for pair in ["north/2", "south/2"] { expect held_frames(otto, pair).size == 3 }
@@ -102,7 +102,7 @@ test "only an engineer discards a pair's frames, which are then never decoded" {
     expect eve.delete("/held/north/2").status() == 404 and eve.get("/held/north/2").status() == 404
 
     expect eve.delete("/sensors/south/key").status() == 204
-    expect try_registering(eve, 2, late_fields()).status() == 201
+    register_late_fields(eve)
     wait_for_decoding(admin)
     decoded = values_found(otto, "sensor=south")
     expect values_found(otto, "sensor=north").size == 2 and decoded.size == 8
@@ -115,9 +115,9 @@ test "only an engineer discards a pair's frames, which are then never decoded" {
 
 test "a discard leaves other versions' frames and later ones, even if it's repeated" {
   with_server(() => {
-    (admin, north, _) = start_holding()
+    (admin, north, _) = set_up_two_sensors()
     expect send(north, [:marker(2), frame(0, [1]), :marker(3), frame(0, [2])]).status() == 200
-    retrying = admin.with_header("idempotency-key", "once")
+    retrying = under_key(admin, "once")
     expect retrying.delete("/held/north/4").status() == 404
     expect retrying.delete("/held/north/2").status() == 204
     expect send(north, [:marker(2), frame(0, [3])]).int_at("held") == 1
@@ -129,10 +129,10 @@ test "a discard leaves other versions' frames and later ones, even if it's repea
 
 test "a page after the last frame is empty, and only gets 404 once the pair has none" {
   with_server(() => {
-    (admin, north, _) = start_holding()
+    (admin, north, _) = set_up_two_sensors()
     expect send(north, [:marker(2), frame(0, []), frame(1, [1, 2, 3])]).status() == 200
     later = "/held/north/2?after={admin.get("/held/north/2?limit=1").text_at("next")}"
-    expect try_registering(admin, 2, late_fields()).status() == 201
+    register_late_fields(admin)
     wait_for_decoding(admin)
     expect admin.get(later).int_at("items.size") == 0
     expect admin.delete("/held/north/2").status() == 204
@@ -143,10 +143,10 @@ test "a page after the last frame is empty, and only gets 404 once the pair has 
 test "no frame is decoded after a discard that raced with the decoding is answered" {
   set_time_limit(5m)
   with_server(() => {
-    (admin, north, _) = start_holding()
+    (admin, north, _) = set_up_two_sensors()
     expect send(north, mixed_batch()).status() == 200
     set_peer("sql", :slow(50ms))
-    expect try_registering(admin, 2, late_fields()).status() == 201
+    register_late_fields(admin)
     wait(100ms * each(0..16))
     statuses = tasks.map_index(2, _ => admin.delete("/held/north/2").status())
     at_discard = scenes.row_count("reading")

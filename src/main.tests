@@ -1,17 +1,15 @@
-import json
 import keys
 import server/access_test { Customer }
 import server/scenarios
 import ./fixtures { frame, unsigned }
-import ./scenes { add_sensor, hire, send, session_of, try_registering }
+import ./scenes { add_sensor, hire, send, session_of, try_registering, try_saving }
 
 with scenarios, Keys, keys.KeyChecks = scenes.test_keys()
 
 fn set_up_operator(name: Str) -> Customer {
   person = hire(name, "operator")
   for kind in ["high", "low"] {
-    search = json.object().put("name", "{name} {kind}").put("filter", "field != '{name}'")
-    expect person.post("/searches", search.finish()).status() == 201
+    expect try_saving(person, "{name} {kind}", "field != '{name}'").status() == 201
   }
 
   _ = person.get("/searches?after={person.get("/searches?limit=1").text_at("next")}")

@@ -4,8 +4,8 @@ import server/scenarios { TestClient, anonymous, becomes_true, kill, set_peer }
 import ./batch { Record }
 import ./fixtures { frame, signed, unsigned }
 import ./scenes {
-  add_sensor, hire, send, session_of, sheet_of, try_registering, upload_sample, values_found,
-  with_server,
+  add_sensor, hire, send, session_of, sheet_of, try_registering, try_saving, upload_sample,
+  values_found, with_server,
 }
 
 with scenarios, Keys, keys.KeyChecks = scenes.test_keys()
@@ -247,18 +247,21 @@ test "a download has the search's readings" {
   })
 }
 
+// Stores one reading more than a download's first query finds, and returns the admin. They all have
+// one time, so only their order tells the pages apart.
+fn upload_two_pages(field: Str = "level") -> TestClient {
+  admin = session_of("admin")
+  expect try_registering(admin, 1, [unsigned(field, 16)]).status() == 201
+  frames = List.filled_by(rows_per_query + 1, at => frame(0, u16(at).be_bytes()))
+  receipt = send(add_sensor(admin, "north"), [Record.marker(1)] + frames)
+  expect receipt.status() == 200 and receipt.int_at("readings") == frames.size
+  admin
+}
+
 test "a download of several pages has each reading once, and runs no name as a formula" {
   with_server(() => {
-    admin = session_of("admin")
-    expect try_registering(admin, 1, [unsigned("=1+1", 16)]).status() == 201
-
-    // They all have one time, so only their order tells the pages apart.
-    count = rows_per_query + 1
-    frames = List.filled_by(count, at => frame(0, u16(at).be_bytes()))
-    expect send(add_sensor(admin, "north"), [Record.marker(1)] + frames).int_at("readings") == count
-
-    rows = sheet_of(admin.get("/readings.csv"))
-    expect rows[1..].map(row => row[3]) == List.filled_by(count, at => "{at}")
+    rows = sheet_of(upload_two_pages(field: "=1+1").get("/readings.csv"))
+    expect rows[1..].map(row => row[3]) == List.filled_by(rows_per_query + 1, at => "{at}")
     expect rows[1][1] == "'=1+1"
   })
 }
@@ -326,15 +329,6 @@ test "uploads between a search's pages don't make it skip or repeat a reading" {
   })
 }
 
-// Stores one reading more than a download's first query finds, and returns the admin.
-fn upload_two_pages() -> TestClient {
-  admin = session_of("admin")
-  expect try_registering(admin, 1, [unsigned("level", 16)]).status() == 201
-  frames = List.filled_by(rows_per_query + 1, at => frame(0, u16(at).be_bytes()))
-  expect send(add_sensor(admin, "north"), [Record.marker(1)] + frames).status() == 200
-  admin
-}
-
 const downloads: List<Text> = ["/readings.csv", "/schemas/1/readings.csv"]
 
 test "the longest and the deepest filters that can be saved work on every page of a download" {
@@ -344,8 +338,7 @@ test "the longest and the deepest filters that can be saved work on every page o
     longest = List.filled(499, "sensor='north'").join(" or ")
     var deepest = "time in (1970-01-01, 1970-01-02) and sensor = 'north'", id = 0
     loop {
-      reply =
-        admin.post("/searches", json.object().put("name", "{id}").put("filter", deepest).finish())
+      reply = try_saving(admin, "{id}", deepest)
       if reply.status() == 400 { break }
       id = reply.int_at("id")
       deepest = if id % 2 == 1 { "raw < 0 or ({deepest})" } else { "raw >= 0 and ({deepest})" }

@@ -19,9 +19,14 @@ pub fn test_keys() -> FakeKeys { FakeKeys.with_keys([("DATABASE_URL", "".bytes)]
 pub fn with_server(scene: fn()) { with_rows([], scene) }
 
 pub fn with_rows(inserts: [Sql], scene: fn()) {
+  with_database(database.Migrations.steps.size, inserts, scene)
+}
+
+// The rows are inserted after that many migrations, and the server runs the rest as it starts.
+pub fn with_database(migrations_run: Size, inserts: [Sql], scene: fn()) {
   test_db.run(
     main.main,
-    database.Migrations.steps,
+    database.Migrations.steps[..migrations_run],
     settings: ["ADMIN_NAME=admin", "ADMIN_PASSWORD={password_of("admin")}"],
     inserts: inserts,
     scene,
@@ -71,6 +76,14 @@ pub fn send(sensor: TestClient, records: [Record]) -> Reply {
   sensor.call_with_bytes("POST", "/batches", fixtures.encode(records))
 }
 
+pub fn under_key(client: TestClient, idempotency_key: Str) -> TestClient {
+  client.with_header("idempotency-key", idempotency_key)
+}
+
+pub fn try_saving(by: TestClient, name: Str, filter: Str) -> Reply {
+  by.post("/searches", json.object().put("name", name).put("filter", filter).finish())
+}
+
 // Stores six readings, of which the oldest arrive last, and holds one frame.
 pub fn upload_sample() {
   admin = session_of("admin")
@@ -81,10 +94,14 @@ pub fn upload_sample() {
 }
 
 // Registers version 1, and returns the admin and the sensors "north" and "south".
-pub fn start_holding() -> (TestClient, TestClient, TestClient) {
+pub fn set_up_two_sensors() -> (TestClient, TestClient, TestClient) {
   admin = session_of("admin")
   expect try_registering(admin, 1, fixtures.first_fields()).status() == 201
   (admin, add_sensor(admin, "north"), add_sensor(admin, "south"))
+}
+
+pub fn register_late_fields(by: TestClient) {
+  expect try_registering(by, 2, fixtures.late_fields()).status() == 201
 }
 
 pub fn register_two_bytes(by: TestClient) {

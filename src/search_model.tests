@@ -7,7 +7,7 @@ import time
 import server/scenarios { TestClient }
 import ./batch { Record }
 import ./fixtures { frame, signed, unsigned }
-import ./scenes { add_sensor, send, session_of, try_registering, with_server }
+import ./scenes { add_sensor, send, session_of, try_registering, try_saving, with_server }
 
 with scenarios, Keys, keys.KeyChecks = scenes.test_keys()
 
@@ -183,8 +183,8 @@ fn Part.parameter(self, by: TestClient) -> (Text, Text) {
     :to(instant) => ("to", instant.text())
     :filter(filter) => ("filter", filter.text())
     :saved(filter) => {
-      search = json.object().put("name", "{Random.below(1 << 50)}").put("filter", filter.text())
-      ("saved", "{by.post("/searches", search.finish()).int_at("id")}")
+      saved = try_saving(by, "{Random.below(1 << 50)}", filter.text())
+      ("saved", "{saved.int_at("id")}")
     }
   }
 }
@@ -397,8 +397,7 @@ test "a search's time is compared with all of its digits, or the search is refus
           filter = "time {operator.text} {moment}"
           if 0 < nanos < 1_000 {
             expect admin.get("/readings?filter={filter.percent_encode()}").status() == 400
-            search = json.object().put("name", filter).put("filter", filter)
-            expect admin.post("/searches", search.finish()).status() == 400
+            expect try_saving(admin, filter, filter).status() == 400
           } else {
             expect listed(admin, "&filter={filter.percent_encode()}", 20) == expected
           }

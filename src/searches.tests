@@ -5,13 +5,9 @@ import server/test_db
 import server/two_worlds
 import ./batch { Record }
 import ./fixtures { frame, signed, t0 }
-import ./scenes { hire, session_of, sheet_of, upload_sample, values_found, with_server }
+import ./scenes { hire, session_of, sheet_of, try_saving, upload_sample, values_found, with_server }
 
 with scenarios, Keys, keys.KeyChecks = scenes.test_keys()
-
-fn try_saving(by: TestClient, name: Str, filter: Str) -> Reply {
-  by.post("/searches", json.object().put("name", name).put("filter", filter).finish())
-}
 
 test "a saved search can be listed, narrowed, downloaded and deleted" {
   with_server(() => {

@@ -1,7 +1,9 @@
 import keys
 import tasks
 import server/scenarios { Reply, TestClient, becomes_true, move_clock }
-import ./scenes { add_sensor, hire, send, session_of, try_issuing, with_new_key, with_server }
+import ./scenes {
+  add_sensor, hire, send, session_of, try_issuing, under_key, with_new_key, with_server,
+}
 
 with scenarios, Keys, keys.KeyChecks = scenes.test_keys()
 
@@ -41,7 +43,7 @@ test "an operator can't manage sensors" {
 }
 
 fn revoke_under(by: TestClient, idempotency_key: Str) -> Reply {
-  by.with_header("idempotency-key", idempotency_key).delete("/sensors/north/key")
+  under_key(by, idempotency_key).delete("/sensors/north/key")
 }
 
 test "a repeated revocation doesn't pass for a success while a newer key works" {

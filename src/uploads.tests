@@ -3,7 +3,9 @@ import tasks
 import server/scenarios { Reply, TestClient, anonymous, becomes_true, move_clock, set_peer, wait }
 import server/test_db
 import ./fixtures { encode, frame, signed, t0, unsigned }
-import ./scenes { add_sensor, send, session_of, try_registering, with_new_key, with_server }
+import ./scenes {
+  add_sensor, send, session_of, try_registering, under_key, with_new_key, with_server,
+}
 
 with scenarios, Keys, keys.KeyChecks = scenes.test_keys()
 
@@ -95,7 +97,7 @@ const two_readings: List<Text> = ["north 1 1 level 5 5", "north 2 1 level 6 6"]
 test "a batch is stored whole and once, whatever fails before its retry" {
   set_time_limit(5m)
   with_server(() => {
-    north = set_up().1.with_header("idempotency-key", "batch-1")
+    north = under_key(set_up().1, "batch-1")
     records = two_frames + [:marker(3), frame(3, [7])]
     whole: List<Text> = two_readings + ["north 3 3 07"]
     first = simulate(() => send(north, records))
@@ -109,10 +111,10 @@ test "a batch is stored whole and once, whatever fails before its retry" {
 test "a retry isn't stored again, even at the same time or with the next key" {
   with_server(() => {
     (admin, north) = set_up()
-    retrying = north.with_header("idempotency-key", "batch-1")
+    retrying = under_key(north, "batch-1")
     expect tasks.map_index(3, _ => send(retrying, two_frames).int_at("readings")) == [2, 2, 2]
 
-    next = with_new_key(admin, "north").with_header("idempotency-key", "batch-1")
+    next = under_key(with_new_key(admin, "north"), "batch-1")
     expect send(next, two_frames).int_at("readings") == 2
     expect stored() == two_readings
   })
@@ -123,8 +125,7 @@ test "sensors that upload at once each get their own readings" {
     (admin, north) = set_up()
     clients = [north, add_sensor(admin, "south"), add_sensor(admin, "west")]
     statuses = tasks.map_index(3, i => {
-      send(clients[i].with_header("idempotency-key", "same"), [:marker(1), frame(1, [u8(i)])])
-        .status()
+      send(under_key(clients[i], "same"), [:marker(1), frame(1, [u8(i)])]).status()
     })
 
     expect statuses == [200, 200, 200]
@@ -152,10 +153,6 @@ test "an upload that races with a revocation is stored before that's answered, o
     expect stored() == at_revocation
     expect (status, at_revocation) == (200, two_readings) or (status, at_revocation) == (401, [])
   })
-}
-
-fn under_key(sensor: TestClient, key: Str) -> TestClient {
-  sensor.with_header("idempotency-key", key)
 }
 
 test "a different batch under a used idempotency key is refused, and not taken for a retry" {
