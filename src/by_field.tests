@@ -97,6 +97,15 @@ test "a slip, a sensor, a stranger and an unregistered version are refused" {
   })
 }
 
+test "a slip gets 400 even if the version isn't registered" {
+  with_server(() => {
+    (admin, _, _) = start()
+    for (query, status) in [("sensor=north", 404), ("sensr=north", 400), ("filter=colour", 400)] {
+      expect admin.get("/schemas/9/readings.csv?{query}").status() == status
+    }
+  })
+}
+
 test "both downloads take a filter of 499 comparisons, and neither takes more" {
   with_server(() => {
     (admin, _, _) = start()

@@ -127,6 +127,28 @@ test "a discard leaves other versions' frames and later ones, even if it's repea
   })
 }
 
+test "a discard is only a repeat under the same person's idempotency key, if that isn't empty" {
+  with_server(() => {
+    (admin, north, _) = set_up_two_sensors()
+    for (by, is_repeat) in [
+      (under_key(admin, "d"), false),
+      (under_key(admin, "d"), true),
+      (under_key(hire("eve", "engineer"), "d"), false),
+      (under_key(admin, ""), false),
+      (under_key(admin, ""), false),
+    ] {
+      expect send(north, [:marker(9), frame(t0, [7])]).int_at("held") == 1
+      reply = by.delete("/held/north/9")
+      expect reply.status() == 204
+      if is_repeat {
+        expect reply.header("x-already-done") == "1" and held_frames(admin, "north/9") == ["07"]
+      } else {
+        expect not reply.contains("x-already-done") and held_pairs(admin) == []
+      }
+    }
+  })
+}
+
 test "a page after the last frame is empty, and only gets 404 once the pair has none" {
   with_server(() => {
     (admin, north, _) = set_up_two_sensors()

@@ -2,10 +2,10 @@ import csv
 import keys
 import server/scenarios { TestClient, anonymous, becomes_true, kill, set_peer }
 import ./batch { Record }
-import ./fixtures { frame, signed, unsigned }
+import ./fixtures { frame, signed, t0, unsigned }
 import ./scenes {
-  add_sensor, hire, send, session_of, sheet_of, try_registering, try_saving, upload_sample,
-  values_found, with_server,
+  add_sensor, hire, register_two_bytes, send, session_of, set_up_two_sensors, sheet_of,
+  try_registering, try_saving, upload_sample, values_found, values_on_every_route, with_server,
 }
 
 with scenarios, Keys, keys.KeyChecks = scenes.test_keys()
@@ -97,6 +97,21 @@ test "a filter narrows a search, and a bad one is refused" {
 
     expect admin.get("/readings?from=yesterday").status() == 400
     expect admin.get("/readings?sensor=%00").status() == 400
+  })
+}
+
+test "a date in a filter is its midnight in UTC" {
+  with_server(() => {
+    (admin, north, _) = set_up_two_sensors()
+    register_two_bytes(admin)
+    midnight = t0 - 28_800
+    frames = [frame(midnight - 1, [1, 2]), frame(midnight, [3, 4]), frame(midnight + 1, [5, 6])]
+    expect send(north, [Record.marker(2)] + frames).status() == 200
+
+    for (operator, values) in [("<=", "1 2 3 4"), ("=", "3 4"), (">", "5 6")] {
+      query = "filter={"time {operator} 2027-01-15".percent_encode()}"
+      expect values_on_every_route(admin, 2, query).join(" ") == values
+    }
   })
 }
 

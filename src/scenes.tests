@@ -127,6 +127,16 @@ pub fn values_found(by: TestClient, query: Str, after: Str = "") -> List<Text> {
   all_items(by, "/readings?{query}", after, (page, item) => page.text_at("{item}.value"))
 }
 
+// Returns the values that a query finds, once the search and both downloads have agreed on them.
+// They have to be those of whole frames, of this version.
+pub fn values_on_every_route(by: TestClient, version: Int, query: Str) -> List<Text> {
+  values = values_found(by, query)
+  expect sheet_of(by.get("/readings.csv?{query}"))[1..].map(row => row[3]) == values
+  by_field = sheet_of(by.get("/schemas/{version}/readings.csv?{query}"))
+  expect by_field[1..].flat_map(row => copy row[2..]) == values
+  values
+}
+
 pub fn held_pairs(by: TestClient, limit: Int = 100) -> List<Text> {
   all_items(by, "/held?limit={limit}", "", (page, item) => {
     pair = "{page.text_at("{item}.sensor")}/{page.int_at("{item}.version")}"

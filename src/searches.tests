@@ -5,7 +5,9 @@ import server/test_db
 import server/two_worlds
 import ./batch { Record }
 import ./fixtures { frame, signed, t0 }
-import ./scenes { hire, session_of, sheet_of, try_saving, upload_sample, values_found, with_server }
+import ./scenes {
+  hire, session_of, try_saving, upload_sample, values_found, values_on_every_route, with_server,
+}
 
 with scenarios, Keys, keys.KeyChecks = scenes.test_keys()
 
@@ -33,6 +35,17 @@ test "a search that couldn't be run isn't saved" {
     }
 
     expect admin.get("/searches").int_at("items.size") == 0
+  })
+}
+
+test "a saved search's name can have 100 characters and its filter 10,000, and no more" {
+  with_server(() => {
+    admin = session_of("admin")
+    for (extra, status) in [(0, 201), (1, 400)] {
+      expect try_saving(admin, "x".repeat(100 + extra), "true").status() == status
+      filter = "field = '".pad_end(9_999 + extra, 'x') + "'"
+      expect try_saving(admin, "long {extra}", filter).status() == status
+    }
   })
 }
 
@@ -134,10 +147,7 @@ test "a filter with a number like 47.0000001 isn't taken for one with a time" {
     for (filter, values) in accepted {
       id = try_saving(admin, filter, filter).int_at("id")
       for query in ["filter={filter.percent_encode()}", "saved={id}"] {
-        expect values_found(admin, query) == values
-        expect sheet_of(admin.get("/readings.csv?{query}"))[1..].map(row => row[3]) == values
-        expect sheet_of(admin.get("/schemas/4/readings.csv?{query}"))[1..].map(row => row[2])
-          == values
+        expect values_on_every_route(admin, 4, query) == values
       }
     }
 

@@ -24,6 +24,16 @@ test "an engineer adds a sensor, issues its key and revokes it" {
   })
 }
 
+test "a sensor's name can have 64 letters, and no more" {
+  with_server(() => {
+    admin = session_of("admin")
+    for (size, status) in [(64, 201), (65, 400)] {
+      body = json.object().put("name", "x".repeat(size)).finish()
+      expect admin.post("/sensors", body).status() == status
+    }
+  })
+}
+
 test "revoking the key of a misspelled sensor doesn't look like a success" {
   with_server(() => {
     admin = session_of("admin")

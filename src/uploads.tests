@@ -4,7 +4,8 @@ import server/scenarios { Reply, TestClient, anonymous, becomes_true, move_clock
 import server/test_db
 import ./fixtures { encode, frame, signed, t0, unsigned }
 import ./scenes {
-  add_sensor, send, session_of, try_registering, under_key, with_new_key, with_server,
+  add_sensor, register_two_bytes, send, session_of, set_up_two_sensors, try_registering, under_key,
+  wait_for_decoding, with_new_key, with_server,
 }
 
 with scenarios, Keys, keys.KeyChecks = scenes.test_keys()
@@ -68,6 +69,21 @@ test "a malformed or empty batch stores nothing" {
     expect north.call_with_bytes("POST", "/batches", good + [0]).text_at("code") == "unknown_tag"
     expect send(north, []).body == `{"frames":0,"readings":0,"held":0,"rejected":[]}`
     expect stored() == [] and held() == []
+  })
+}
+
+test "a malformed batch's refusal says where the bad record starts" {
+  with_server(() => {
+    (admin, north, _) = set_up_two_sensors()
+    register_two_bytes(admin)
+    good = encode([:marker(2), frame(t0, [9, 1])])
+    unknown = north.call_with_bytes("POST", "/batches", good + [3])
+    expect unknown.status() == 400 and unknown.text_at("code") == "unknown_tag"
+    expect unknown.text_at("error") == "byte 12 starts neither a marker nor a frame"
+
+    short = north.call_with_bytes("POST", "/batches", good + [1, 0])
+    expect short.status() == 400 and short.text_at("code") == "cut_short"
+    expect short.text_at("error") == "the batch ends inside the record at byte 12"
   })
 }
 
@@ -450,6 +466,42 @@ test "a batch that names over 1,000 registered versions is refused whole" {
     expect send(north, records[1..]).body == `{"frames":2,"readings":1,"held":1,"rejected":[]}`
     repeated = List.filled(5_000, Record.marker(1000)) + [frame(t0, [7])]
     expect send(under_key(north, "batch-2"), repeated).int_at("readings") == 1
+  })
+}
+
+test "a batch is refused first for its form, then for its versions and then for its readings" {
+  scenes.with_rows([versions_1000_to_2000], () => {
+    (admin, north, _) = set_up_two_sensors()
+    expect try_registering(admin, 3, List.filled_by(500, n => unsigned("f{n}", 1))).status() == 201
+    too_many_readings = encode([Record.marker(3)] + List.filled(201, frame(t0, [0; 63])))
+    over_both_limits = encode(markers(1000, 1_000)) + too_many_readings
+    for (bytes, status, code) in [
+      (too_many_readings, 413, "too_many_readings"),
+      (over_both_limits, 413, "too_many_versions"),
+      (over_both_limits + [3], 400, "unknown_tag"),
+    ] {
+      refusal = north.call_with_bytes("POST", "/batches", bytes)
+      expect refusal.status() == status and refusal.text_at("code") == code
+    }
+  })
+}
+
+test "a retry gets its first reply, even if a registration has since put the batch over the limit" {
+  scenes.with_rows([versions_1000_to_2000], () => {
+    (admin, north, _) = set_up_two_sensors()
+    records = markers(1000, 1_000) + [:marker(9), frame(t0, [7])]
+    first = send(under_key(north, "k"), records)
+    expect first.status() == 200
+      and first.body == `{"frames":1,"readings":0,"held":1,"rejected":[]}`
+    expect try_registering(admin, 9, [unsigned("level", 8)]).status() == 201
+    wait_for_decoding(admin)
+
+    retry = send(under_key(north, "k"), records)
+    expect retry.status() == 200 and retry.body == first.body
+    expect retry.header("x-already-done") == "1"
+    refusal = send(under_key(north, "new"), records)
+    expect refusal.status() == 413 and refusal.text_at("code") == "too_many_versions"
+    expect stored() == ["north {t0} 9 level 7 7"]
   })
 }
 

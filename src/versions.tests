@@ -66,3 +66,15 @@ test "a version can have 500 fields with long names" {
     expect admin.get("/schemas/1").int_at("fields.size") == 500
   })
 }
+
+test "a version can't have a 501st field, nor a field's name a 65th character" {
+  with_server(() => {
+    admin = session_of("admin")
+    expect try_registering(admin, 1, List.filled_by(501, n => unsigned("f{n}", 1))).status() == 400
+
+    body = `{"version":2,"fields":[{"name":"#","width":8,"signed":false,"scale":1}]}`
+    for (size, status) in [(65, 400), (64, 201)] {
+      expect admin.post("/schemas", body.replace("#", "é".repeat(size))).status() == status
+    }
+  })
+}
