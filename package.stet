@@ -9,5 +9,5 @@ limits src/main.stet
   only src/access may use server/tables
   nobody may use db.unchecked
 
-  // Other modules call `readings.parse_filter`, which refuses a time that this would misread.
-  only src/readings may use filters.parse
+  // Other modules call `filter_text.parse`, which refuses a time that this would misread.
+  only src/filter_text may use filters.parse

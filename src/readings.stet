@@ -13,6 +13,7 @@ import server/owned
 import server/sheets
 import server/verbs { Verbs }
 import ./access { Readings }
+import ./filter_text
 import ./pivot { Pivot }
 import ./schema { Version }
 import ./searches
@@ -71,7 +72,7 @@ fn Search.to_filter(self, person: SignedIn<Text>) -> Filter {
   if @field is some(name) { all.push(filters.compare("field", :equal, :text(name))) }
   if @from is some(start) { all.push(at_or_after(start)) }
   if @to is some(end) { all.push(before(end)) }
-  if @filter is some(text) { all.push(parse_filter(text)) }
+  if @filter is some(text) { all.push(filter_text.parse(text)) }
   if @saved is some(id) { all.push(searches.filter_of(person, id)) }
   filter = Filter.all_of(all)
   check_filter(filter)
@@ -87,41 +88,6 @@ fn at_or_after(bound: Timestamp) -> Filter {
 
 fn before(bound: Timestamp) -> Filter {
   filters.compare("time", if is_exact(bound) { :less } else { :at_most }, :time(bound.moment()))
-}
-
-pub fn parse_filter(text: Str) -> Filter {
-  filter = filters.parse(text)
-  error.check(
-    not has_too_fine_a_time(text),
-    "a time in a filter can't be less than a microsecond after a whole second",
-  )
-
-  filter
-}
-
-// `text` is a valid filter, so any colon that isn't in quotes is part of a time.
-fn has_too_fine_a_time(text: [u8]) -> Bool {
-  var open_quote: u8? = none, is_escaped = false
-  for at, byte in text {
-    if open_quote is some(quote) {
-      if byte == quote and not is_escaped { open_quote = none }
-      is_escaped = byte == '\\' and not is_escaped
-    } else if byte is '"' | '\'' | '`' {
-      open_quote = byte
-    } else if byte == ':' and is_just_after_a_second(text[at + 1..]) {
-      return true
-    }
-  }
-
-  false
-}
-
-// Whether `text` starts with a time's seconds, as in 07.0000001Z, that `filters.parse` would cut to
-// a whole number. Readings have whole seconds, so no other cut changes what a filter finds.
-fn is_just_after_a_second(text: [u8]) -> Bool {
-  fraction = text.slice(2, text.size) else return false
-  dropped = fraction.strip_prefix(".000000") else return false
-  dropped.get(dropped.skip(0, "0")) is some(next) and next.is_digit()
 }
 
 fn searchable_columns() -> List<FieldOf<Readings>> {

@@ -2,10 +2,10 @@ import csv
 import keys
 import server/scenarios { TestClient, anonymous, becomes_true, kill, set_peer }
 import ./batch { Record }
-import ./fixtures { frame, signed, t0, unsigned }
+import ./fixtures { frame, signed, unsigned }
 import ./scenes {
-  add_sensor, hire, register_two_bytes, send, session_of, set_up_two_sensors, sheet_of,
-  try_registering, try_saving, upload_sample, values_found, values_on_every_route, with_server,
+  add_sensor, hire, send, session_of, sheet_of, try_registering, try_saving, upload_sample,
+  values_found, with_server,
 }
 
 with scenarios, Keys, keys.KeyChecks = scenes.test_keys()
@@ -98,70 +98,6 @@ test "a filter narrows a search, and a bad one is refused" {
     expect admin.get("/readings?from=yesterday").status() == 400
     expect admin.get("/readings?sensor=%00").status() == 400
   })
-}
-
-test "a date in a filter is its midnight in UTC" {
-  with_server(() => {
-    (admin, north, _) = set_up_two_sensors()
-    register_two_bytes(admin)
-    midnight = t0 - 28_800
-    frames = [frame(midnight - 1, [1, 2]), frame(midnight, [3, 4]), frame(midnight + 1, [5, 6])]
-    expect send(north, [Record.marker(2)] + frames).status() == 200
-
-    for (operator, values) in [("<=", "1 2 3 4"), ("=", "3 4"), (">", "5 6")] {
-      query = "filter={"time {operator} 2027-01-15".percent_encode()}"
-      expect values_on_every_route(admin, 2, query).join(" ") == values
-    }
-  })
-}
-
-// Each but the first two has a time's digits, and no time.
-type Spelling = time | listed_time | number | double_quoted | single_quoted | field_name
-
-table Fraction           | digits: Str    | is_too_fine: Bool {
-  zero                   | "0000000"      | false
-  tenth_of_a_microsecond | "0000001"      | true
-  picosecond             | "000000000001" | true
-  microsecond            | "0000010"      | false
-}
-
-// What's on either side of the digits, inside quotes.
-table Padding | text: Str {
-  nothing     | ""
-  quotes      | "\"'`"
-  backslash   | "\\"
-  colon       | ":"
-}
-
-data Comparison { spelling: Spelling, fraction: Fraction, padding: Padding }
-
-fn Comparison.text(self) -> Text {
-  moment = "2027-01-15T08:00:47.{@fraction.digits}+05:30"
-  padded = "{@padding.text}{moment}{@padding.text}"
-  match @spelling {
-    :time => "{moment} < time"
-    :listed_time => "not time in (2027-01-15, {moment})"
-    :number => "47.{@fraction.digits} < value"
-    :double_quoted => "field = {quoted(padded, `"`)}"
-    :single_quoted => "field = {quoted(padded, "'")}"
-    :field_name => "{quoted(padded, "`")} = 1"
-  }
-}
-
-fn quoted(text: Str, quote: Str) -> Text {
-  "{quote}{text.replace("\\", "\\\\").replace(quote, "\\{quote}")}{quote}"
-}
-
-test "a filter is refused for a time just when it has one that would be misread" (
-  drawn: [Comparison; 3],
-) {
-  comparisons = drawn[..each(1..=3)]
-  text = comparisons.map(one => one.text()).join(" or ")
-  if comparisons.any(one => one.fraction.is_too_fine and one.spelling is :time | :listed_time) {
-    expect parse_filter(text) fails error.Error { status: 400, .. }
-  } else {
-    _ = parse_filter(text)
-  }
 }
 
 test "64-bit readings are stored and compared with all of their digits" {

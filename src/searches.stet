@@ -9,6 +9,7 @@ import server/row
 import server/row_ids { Id }
 import server/verbs { Verbs }
 import ./access { Paging, Searches }
+import ./filter_text
 import ./readings
 
 pub fn add_routes(edit router: http.Router<Text>) {
@@ -31,7 +32,7 @@ data NewSearch is Json { name: Name, filter: FilterText }
 data Saved is Json, Row { id: Id<Searches>, name: Text, filter: Text }
 
 fn save(person: SignedIn<Text>, edit tx: Tx, new: NewSearch) -> Created<Saved> {
-  readings.check_filter(readings.parse_filter(new.filter))
+  readings.check_filter(filter_text.parse(new.filter))
   own = access.own_searches(person)
   if row.required(tx.one<Int>("select count(*) from {own}")) >= max_searches_each {
     fail error.conflict(
@@ -59,5 +60,5 @@ fn remove(person: SignedIn<Text>, edit tx: Tx, id: Int) {
 
 // Someone else's search gets 404, as if it didn't exist.
 pub fn filter_of(person: SignedIn<Text>, id: Int) -> Filter {
-  readings.parse_filter(error.found(db.find<Saved>(access.own_searches(person), id)).filter)
+  filter_text.parse(error.found(db.find<Saved>(access.own_searches(person), id)).filter)
 }

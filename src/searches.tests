@@ -3,11 +3,7 @@ import tasks
 import server/scenarios { Reply, TestClient, anonymous, as_user }
 import server/test_db
 import server/two_worlds
-import ./batch { Record }
-import ./fixtures { frame, signed, t0 }
-import ./scenes {
-  hire, session_of, try_saving, upload_sample, values_found, values_on_every_route, with_server,
-}
+import ./scenes { hire, session_of, try_saving, upload_sample, values_found, with_server }
 
 with scenarios, Keys, keys.KeyChecks = scenes.test_keys()
 
@@ -129,34 +125,4 @@ test "nobody else can tell that a search was saved, except by the next one's id"
     },
     except: ["POST /searches"],
   )
-}
-
-test "a filter with a number like 47.0000001 isn't taken for one with a time" {
-  with_server(() => {
-    admin = session_of("admin")
-    expect scenes.try_registering(admin, 4, [signed("lat", 32, "1e-7")]).status() == 201
-    records: List<Record> = [:marker(4), frame(t0, [0; 4]), frame(t0 + 1, [0x1C, 0x03, 0xA1, 0x85])]
-    expect scenes.send(scenes.add_sensor(admin, "north"), records).status() == 200
-
-    accepted: List<(Text, List<Text>)> = [
-      ("47.0000001 < value", ["47.0000005"]),
-      ("47.0000005 = value", ["47.0000005"]),
-      ("-0.0000001 < value and value < 0.0000001", ["0.0000000"]),
-      (`field = "a:07.0000001"`, []),
-    ]
-    for (filter, values) in accepted {
-      id = try_saving(admin, filter, filter).int_at("id")
-      for query in ["filter={filter.percent_encode()}", "saved={id}"] {
-        expect values_on_every_route(admin, 4, query) == values
-      }
-    }
-
-    too_fine = "time < 2027-01-15T08:00:00.0000001Z"
-    for filter in ["{too_fine}", "47.0000001 < value and {too_fine}"] {
-      expect try_saving(admin, filter, filter).status() == 400
-      for path in ["/readings", "/readings.csv", "/schemas/4/readings.csv"] {
-        expect admin.get("{path}?filter={filter.percent_encode()}").status() == 400
-      }
-    }
-  })
 }
