@@ -106,22 +106,6 @@ test "a slip gets 400 even if the version isn't registered" {
   })
 }
 
-test "both downloads take a filter of 499 comparisons, and neither takes more" {
-  with_server(() => {
-    (admin, _, _) = start()
-    for (count, status) in [(499, 200), (500, 400)] {
-      numbers = List.filled_by(count, n => "raw = {n}").join(" or ")
-      dates = List.filled_by(count, n => "{2000 + n}-01-01")
-      listed = "time in ({dates[1..].join(",")})"  // The `in` counts as one.
-      for filter in [numbers, "time = {dates.join(" or time = ")}", listed] {
-        for path in ["/readings.csv", "/schemas/2/readings.csv"] {
-          expect admin.get("{path}?filter={filter.percent_encode()}").status() == status
-        }
-      }
-    }
-  })
-}
-
 test "a version with held frames has no download until it's registered" {
   with_server(() => {
     (admin, north, _) = set_up_two_sensors()
@@ -175,6 +159,8 @@ test "a row stays whole where a page ends inside it" {
   })
 }
 
+// ## Frames of one second
+
 test "frames of one sensor and time get a row each, in order of upload, so that none is lost" {
   with_server(() => {
     (admin, north, _) = set_up_two_sensors()
@@ -194,8 +180,6 @@ test "frames of one sensor and time get a row each, in order of upload, so that 
     expect lines_of(admin, 2)[2..] == ["{row},1,25.00,10.23", "{row},1,25.00,10.23"]
   })
 }
-
-// ## Frames of one second
 
 type Arrival = one_batch | three_batches | first_held
 
@@ -218,31 +202,5 @@ test "a filter doesn't put two frames' values in one row" {
     expect lines_of(admin, 2)[1..] == ["{row},9,1", "{row},2,8", "{row},3,3"]
     expect lines_of(admin, 2, "filter={"value > 4".percent_encode()}")[1..]
       == ["{row},9,", "{row},,8"]
-  })
-}
-
-test "naming a crowded second or every sensor gives the same files as not naming them" {
-  set_time_limit(5m)
-  with_server(() => {
-    (admin, north, south) = set_up_two_sensors()
-    register_two_bytes(admin)
-    records = [Record.marker(2)] + List.filled(3_000, frame(0, [9, 1])) + [frame(1, [2, 8])]
-    for sensor in [south, north] { expect send(sensor, records).status() == 200 }
-
-    for (path, rows_each, first, second) in [
-      ("/readings.csv", 2, "south", "north"),
-      ("/schemas/2/readings.csv", 1, "north", "south"),
-    ] {
-      stuck = sheet_of(admin.get("{path}?to=1970-01-01T00:00:01Z"))
-      expect stuck[1..].map(row => row[0])
-        == List.filled(3_000 * rows_each, "{first}") + List.filled(3_000 * rows_each, "{second}")
-      expect sheet_of(admin.get("{path}?filter={"time = 1970-01-01T00:00:00Z".percent_encode()}"))
-        == stuck
-
-      whole = sheet_of(admin.get(path))
-      expect whole.size == 1 + 6_002 * rows_each
-      expect sheet_of(admin.get("{path}?filter={`sensor in ("north", "south")`.percent_encode()}"))
-        == whole
-    }
   })
 }

@@ -2,39 +2,25 @@
 import csv
 import error
 import filters { Filter }
-import json { Json }
-import sql { Row }
 import time { Timestamp }
 import url
-import server/db { Page, PageRequest }
-import server/db_query { FieldOf, Query }
+import server/db { Page }
 import server/http { Request, SignedIn }
 import server/owned
 import server/sheets
 import server/verbs { Verbs }
-import ./access { Readings }
 import ./filter_text
 import ./pivot { Pivot }
+import ./queries { Reading }
 import ./schema { Version }
 import ./searches
 import ./versions
-import ./windows { Window }
-import ./ranges
+import ./windows
 
 pub fn add_routes(edit router: http.Router<Text>) {
   router.read("GET /readings", list)
   router.stream("GET /readings.csv", download)
   router.stream("GET /schemas/:version/readings.csv", download_by_field)
-}
-
-// The numbers are sent as text, since many JSON readers would round those of over 15 digits.
-data Reading is Json, Row {
-  sensor: Text,
-  field: Text,
-  time: Moment,
-  value: Text,
-  raw: Text,
-  version: Int,
 }
 
 // A reading has to meet all that are given. `from` is included and `to` isn't.
@@ -75,7 +61,7 @@ fn Search.to_filter(self, person: SignedIn<Text>) -> Filter {
   if @filter is some(text) { all.push(filter_text.parse(text)) }
   if @saved is some(id) { all.push(searches.filter_of(person, id)) }
   filter = Filter.all_of(all)
-  check_filter(filter)
+  queries.check_filter(filter)
   filter
 }
 
@@ -90,47 +76,6 @@ fn before(bound: Timestamp) -> Filter {
   filters.compare("time", if is_exact(bound) { :less } else { :at_most }, :time(bound.moment()))
 }
 
-fn searchable_columns() -> List<FieldOf<Readings>> {
-  [
-    db_query.column("id", :int),
-    db_query.column("sensor", :text),
-    db_query.column("field", :text),
-    db_query.column("time", :time),
-    db_query.column("value", :decimal),
-    db_query.column("raw", :decimal),
-    db_query.column("version", :int),
-  ]
-}
-
-// Oldest first. Ties go by id, which keeps a version's frames and a frame's fields in order.
-fn query_of(
-  filter: Filter,
-  rows: sql.Rows<Readings>,
-  columns: List<FieldOf<Readings>>,
-  limits: db_query.Limits,
-) -> Query {
-  table = db_query.table(rows, fields: columns, rule: filters.everything())
-  db_query.build("readings", filter, [filters.Sort { path: ["time"] }], _ => table, limits)
-}
-
-const client_limits = db_query.Limits {}
-
-// Fails with 400 if the filter is too large, or names something that can't be searched.
-pub fn check_filter(filter: Filter) {
-  _ = query_of(filter, access.readings(), searchable_columns(), client_limits)
-}
-
-// `ranges.for_equalities` turns a comparison into two, at most two levels deeper.
-const limits_with_ranges = db_query.Limits {
-  max_terms: 2 * client_limits.max_terms,
-  max_depth: client_limits.max_depth + 2,
-}
-
-fn matching(filter: Filter, rows: sql.Rows<Readings>) -> Query {
-  columns = searchable_columns() + [db_query.column("frame_id", :int)]
-  query_of(ranges.for_equalities(filter, "time"), rows, columns, limits_with_ranges)
-}
-
 fn list(
   person: SignedIn<Text>,
   request: Request,
@@ -138,7 +83,7 @@ fn list(
   paging: owned.Wanted<1000>,
 ) -> Page<Reading> {
   check_parameters(request, others: ["after", "limit"])
-  matching(search.to_filter(person), access.readings()).page<Reading>(paging.page())
+  queries.page_for_search(search.to_filter(person), paging.page())
 }
 
 fn download(person: SignedIn<Text>, edit out: http.Stream, request: Request, search: Search) {
@@ -149,17 +94,15 @@ fn download(person: SignedIn<Text>, edit out: http.Stream, request: Request, sea
     sheet.write_row(["sensor", "field", "time", "value", "raw", "version"])
     windows.each_page(
       rows_per_query,
-      (window, wanted) => page_by_id(filter, window, wanted),
+      (window, wanted) => queries.page_for_download(filter, window, wanted),
       reading => reading.time,
       (readings, _) => {
-        for reading in readings { reading.write_to(edit sheet) }
+        for reading in readings { write_reading(reading, edit sheet) }
         to.add(sheet.take_text())
       },
     )
   })
 }
-
-data Found is Row { id: Int, version: Int, reading: pivot.Reading }
 
 fn download_by_field(
   person: SignedIn<Text>,
@@ -179,7 +122,7 @@ fn download_by_field(
 
     windows.each_page(
       rows_per_query,
-      (window, wanted) => page_by_sensor(version, filter, window, wanted),
+      (window, wanted) => queries.page_for_download_by_field(version, filter, window, wanted),
       found => found.reading.time,
       (page, is_last) => {
         for row in table.add_page(page.map(found => found.reading), is_last) {
@@ -204,39 +147,18 @@ fn send_csv(edit out: http.Stream, name: Str, fill: fn(edit http.BodyWriter) fai
 
 const rows_per_query = 5_000
 
-fn page_by_id(filter: Filter, window: Window, wanted: PageRequest) -> Page<Reading> {
-  query = matching(filter, window.readings(wanted))
-  db.snapshot(tx => {
-    window.limit_plans(edit tx)
-    query.page_in<Reading>(edit tx, wanted)
-  })
-}
-
-fn page_by_sensor(
-  version: Version,
-  filter: Filter,
-  window: Window,
-  wanted: PageRequest,
-) -> Page<Found> {
-  // Across many seconds an equality is faster, since that can use the index reading_by_sensor.
-  seekable = if window.is_one_second() { ranges.for_equalities(filter, "sensor") } else { filter }
-
-  // The cast is what lets Postgres use the index reading_by_version.
-  found =
-    matching(seekable, window.readings(wanted)).rows<Found>().where("version::bigint = {version}")
-  db.snapshot(tx => {
-    window.limit_plans(edit tx)
-
-    // A Query's own pages can't seek to a sensor's name, so they'd read all of a time's readings.
-    tx.page<Found>(found, "time, sensor, id", wanted)
-  })
-}
-
-fn Reading.write_to(self, edit sheet: csv.Writer) {
+fn write_reading(reading: Reading, edit sheet: csv.Writer) {
   sheet.write_row_with_nulls(
-    [@sensor, @field, "{@time}", @value, @raw, "{@version}"],
+    [
+      reading.sensor,
+      reading.field,
+      "{reading.time}",
+      reading.value,
+      reading.raw,
+      "{reading.version}",
+    ],
     nulls: [],
-    kinds: [format_of(@sensor), format_of(@field)],
+    kinds: [format_of(reading.sensor), format_of(reading.field)],
   )
 }
 

@@ -76,30 +76,6 @@ test "a bound that's a nanosecond after a reading is after it" {
   })
 }
 
-test "a filter narrows a search, and a bad one is refused" {
-  with_server(() => {
-    upload_sample()
-    admin = session_of("admin")
-    filter = `value < -1.25 or (field = "level" and raw <= 20)`.percent_encode()
-    expect values_found(admin, "filter={filter}") == ["10", "-1.5", "20"]
-    expect values_found(admin, "filter={filter}&sensor=north") == ["-1.5", "20"]
-
-    for bad in [
-      "value >",
-      "colour = 1",
-      "frame_id = 1",
-      `value = "high"`,
-      "sensors.any()",
-      "value = $x",
-    ] {
-      expect admin.get("/readings?filter={bad.percent_encode()}").status() == 400
-    }
-
-    expect admin.get("/readings?from=yesterday").status() == 400
-    expect admin.get("/readings?sensor=%00").status() == 400
-  })
-}
-
 test "64-bit readings are stored and compared with all of their digits" {
   with_server(() => {
     admin = session_of("admin")

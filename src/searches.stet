@@ -10,7 +10,7 @@ import server/row_ids { Id }
 import server/verbs { Verbs }
 import ./access { Paging, Searches }
 import ./filter_text
-import ./readings
+import ./queries
 
 pub fn add_routes(edit router: http.Router<Text>) {
   // A character can take 12 bytes in JSON.
@@ -32,7 +32,7 @@ data NewSearch is Json { name: Name, filter: FilterText }
 data Saved is Json, Row { id: Id<Searches>, name: Text, filter: Text }
 
 fn save(person: SignedIn<Text>, edit tx: Tx, new: NewSearch) -> Created<Saved> {
-  readings.check_filter(filter_text.parse(new.filter))
+  queries.check_filter(filter_text.parse(new.filter))
   own = access.own_searches(person)
   if row.required(tx.one<Int>("select count(*) from {own}")) >= max_searches_each {
     fail error.conflict(

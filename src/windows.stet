@@ -4,10 +4,8 @@
 // reading and sorting all that are left. So after the first, each page is asked for within a window
 // of time that should hold about a page, and then no plan has much to read.
 import error
-import sql
 import tasks
-import server/db { Page, PageRequest, Tx }
-import ./access { Readings }
+import server/db { Page, PageRequest }
 
 // It includes both ends, which are frames' times in Unix seconds.
 pub data Window { first: u32, last: u32 } where first <= last
@@ -59,32 +57,4 @@ pub fn each_page<R: Owned>(
     window = next else return
     wanted.after = page.next
   }
-}
-
-// ## Asking Postgres
-
-pub fn Window.readings(self, wanted: PageRequest) -> sql.Rows<Readings> {
-  if self == all_time { return access.readings() }
-  rows = access.readings().where("time <= {Moment.from_seconds(@last)}")
-
-  // `after` already says where to start. Told twice, Postgres expects too few readings, and may
-  // choose a slower index.
-  if wanted.after is none { rows.where("time >= {Moment.from_seconds(@first)}") } else { rows }
-}
-
-// Until the transaction ends, this keeps Postgres from plans that read much more than a page:
-// - Scanning the whole table.
-// - Sorting one second, which can't be narrowed, and has millions of readings if clocks were stuck.
-// - Reusing a plan that doesn't know which sensors are wanted, and so reads every sensor's.
-// - Passing over a sensor's own index, since it takes a window's few reads for seeks on a disk.
-pub fn Window.limit_plans(self, edit tx: Tx) {
-  if self == all_time { return }
-  may_sort = if @is_one_second() { "off" } else { "on" }
-  _ = tx.raw_rows("""
-    select set_config('enable_seqscan', 'off', true),
-      set_config('enable_sort', {may_sort}, true),
-      set_config('enable_incremental_sort', {may_sort}, true),
-      set_config('plan_cache_mode', 'force_custom_plan', true),
-      set_config('random_page_cost', '1', true)
-    """)
 }
