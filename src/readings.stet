@@ -1,19 +1,15 @@
 // Operators search the readings, by sensor, field and time, or with a filter that they write.
 import csv
 import error
-import filters { Filter }
-import time { Timestamp }
-import url
 import server/db { Page }
 import server/http { Request, SignedIn }
 import server/owned
 import server/sheets
 import server/verbs { Verbs }
-import ./filter_text
+import ./conditions { Conditions }
 import ./pivot { Pivot }
 import ./queries { Reading }
 import ./schema { Version }
-import ./searches
 import ./versions
 import ./windows
 
@@ -23,72 +19,19 @@ pub fn add_routes(edit router: http.Router<Text>) {
   router.stream("GET /schemas/:version/readings.csv", download_by_field)
 }
 
-// A reading has to meet all that are given. `from` is included and `to` isn't.
-data Search is http.Query {
-  sensor: Text? = none,
-  field: Text? = none,
-  from: Timestamp? = none,
-  to: Timestamp? = none,
-  filter: Text? = none,
-  saved: Int? = none,  // the id of one of the caller's saved searches
-}
-
-const conditions: List<Text> = ["sensor", "field", "from", "to", "filter", "saved"]
-
-// The library skips a parameter that it doesn't know, and takes an empty one for none. Either would
-// widen the search. `others` are the route's parameters that aren't in a Search.
-fn check_parameters(request: Request, others: [Text] = []) {
-  (_, query) = request.target().cut('?')
-  for given in url.parse_query(query else "") {
-    if others.has(given.name) { continue }
-    if not conditions.has(given.name) {
-      fail error.with_field(error.bad_request("this route has no such parameter"), given.name)
-    }
-
-    if given.value.is_empty() {
-      fail error.with_field(error.bad_request("it needs a value"), given.name)
-    }
-  }
-}
-
-// Fails with 400 unless a search can have these conditions.
-fn Search.to_filter(self, person: SignedIn<Text>) -> Filter {
-  var all = List<Filter>()
-  if @sensor is some(name) { all.push(filters.compare("sensor", :equal, :text(name))) }
-  if @field is some(name) { all.push(filters.compare("field", :equal, :text(name))) }
-  if @from is some(start) { all.push(at_or_after(start)) }
-  if @to is some(end) { all.push(before(end)) }
-  if @filter is some(text) { all.push(filter_text.parse(text)) }
-  if @saved is some(id) { all.push(searches.filter_of(person, id)) }
-  filter = Filter.all_of(all)
-  queries.check_filter(filter)
-  filter
-}
-
-// A Moment has whole microseconds, so a bound's may be a little earlier than the bound.
-fn is_exact(bound: Timestamp) -> Bool { Timestamp.of(bound.moment()) == bound }
-
-fn at_or_after(bound: Timestamp) -> Filter {
-  filters.compare("time", if is_exact(bound) { :at_least } else { :greater }, :time(bound.moment()))
-}
-
-fn before(bound: Timestamp) -> Filter {
-  filters.compare("time", if is_exact(bound) { :less } else { :at_most }, :time(bound.moment()))
-}
-
 fn list(
   person: SignedIn<Text>,
   request: Request,
-  search: Search,
+  given: Conditions,
   paging: owned.Wanted<1000>,
 ) -> Page<Reading> {
-  check_parameters(request, others: ["after", "limit"])
-  queries.page_for_search(search.to_filter(person), paging.page())
+  conditions.check_parameters(request, others: ["after", "limit"])
+  queries.page_for_search(given.to_filter(person), paging.page())
 }
 
-fn download(person: SignedIn<Text>, edit out: http.Stream, request: Request, search: Search) {
-  check_parameters(request)
-  filter = search.to_filter(person)
+fn download(person: SignedIn<Text>, edit out: http.Stream, request: Request, given: Conditions) {
+  conditions.check_parameters(request)
+  filter = given.to_filter(person)
   send_csv(edit out, "readings.csv", to => {
     var sheet = csv.Writer.for_people(',')
     sheet.write_row(["sensor", "field", "time", "value", "raw", "version"])
@@ -109,10 +52,10 @@ fn download_by_field(
   edit out: http.Stream,
   request: Request,
   version: Version,
-  search: Search,
+  given: Conditions,
 ) {
-  check_parameters(request)
-  filter = search.to_filter(person)
+  conditions.check_parameters(request)
+  filter = given.to_filter(person)
   var table = Pivot(versions.field_names(version))
   send_csv(edit out, "readings-{version}.csv", to => {
     var sheet = csv.Writer.for_people(',')
