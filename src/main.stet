@@ -16,6 +16,7 @@ import ./access { Role }
 import ./accounts
 import ./backlog
 import ./database
+import ./downloads
 import ./held
 import ./readings
 import ./searches
@@ -40,6 +41,7 @@ fn add_routes(edit router: http.Router<Text>) {
   uploads.add_routes(edit router)
   held.add_routes(edit router)
   readings.add_routes(edit router)
+  downloads.add_routes(edit router)
   searches.add_routes(edit router)
   backlog.start(edit router)
   router.health("/healthz", () => true)
