@@ -39,7 +39,7 @@ fn lines_of(by: TestClient, version: Int, query: Str = "") -> List<Text> {
   sheet_of(by.get("/schemas/{version}/readings.csv?{query}")).map(cells => cells.join(","))
 }
 
-test "a version's download has a column for each field, and a row for each sensor and time" {
+test "a version's download has a column for each field, and a row for each frame" {
   with_server(() => {
     otto = upload_both()
     reply = otto.get("/schemas/2/readings.csv")

@@ -26,7 +26,7 @@ expect rows_of([], 1) == []
 expect rows_of([parse_reading("north 60 heat -1.50")], 1)
   == [["north", "1970-01-01T00:01:00.000Z", "", "-1.50", ""]]
 
-test "each sensor and time has a row" {
+test "readings of different sensors or times never share a row" {
   expect values_of(["n 0 mode 1", "n 0 volts 2", "s 0 heat 3", "s 1 volts 4"])
     == ["1,,2", ",3,", ",,4"]
 }

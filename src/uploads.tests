@@ -61,6 +61,23 @@ test "a batch that switches versions stores its whole frames, and holds or lists
   })
 }
 
+test "a batch that names many versions has each frame decoded with its own" {
+  count = each([20, 21, 45])
+  with_server(() => {
+    (admin, north) = set_up()
+    var records = List<Record>()
+    for n in 0..count {
+      version = 200 - 2 * n
+      expect try_registering(admin, version, [unsigned("f{version}", 8)]).status() == 201
+      records.extend([:marker(version), frame(0, [7]), :marker(version + 1), frame(0, [7])])
+    }
+
+    expect send(north, records).int_at("held") == count
+    expect held() == List.filled_by(count, n => "north 0 {201 - 2 * n} 07")
+    expect stored() == List.filled_by(count, n => "north 0 {200 - 2 * n} f{200 - 2 * n} 7 7")
+  })
+}
+
 test "a malformed or empty batch stores nothing" {
   with_server(() => {
     (_, north) = set_up()
@@ -168,6 +185,23 @@ test "an upload that races with a revocation is stored before that's answered, o
     )
     expect stored() == at_revocation
     expect (status, at_revocation) == (200, two_readings) or (status, at_revocation) == (401, [])
+  })
+}
+
+test "an upload whose key is revoked during a slow body gets 503, and stores and holds nothing" {
+  with_server(() => {
+    (admin, north) = set_up()
+    records = two_frames + [:marker(3), frame(3, [7])]
+    (reply, _) = tasks.all(
+      () => send(north.with_slow_body(10s), records),
+      () => {
+        wait(1s)
+        expect admin.delete("/sensors/north/key").status() == 204
+      },
+    )
+    expect reply.status() == 503 and reply.header("retry-after") != ""
+    expect send(north, records).status() == 401
+    expect stored() == [] and held() == []
   })
 }
 
@@ -405,40 +439,6 @@ test "a key that was ended gets 401, even while the next key has four uploads un
     )
     expect began_in_time.status() == 401
     expect stored().size == 4
-  })
-}
-
-test "a batch that names many versions has each frame decoded with its own" {
-  count = each([20, 21, 45])
-  with_server(() => {
-    (admin, north) = set_up()
-    var records = List<Record>()
-    for n in 0..count {
-      version = 200 - 2 * n
-      expect try_registering(admin, version, [unsigned("f{version}", 8)]).status() == 201
-      records.extend([:marker(version), frame(0, [7]), :marker(version + 1), frame(0, [7])])
-    }
-
-    expect send(north, records).int_at("held") == count
-    expect held() == List.filled_by(count, n => "north 0 {201 - 2 * n} 07")
-    expect stored() == List.filled_by(count, n => "north 0 {200 - 2 * n} f{200 - 2 * n} 7 7")
-  })
-}
-
-test "an upload whose key is revoked during a slow body gets 503, and stores and holds nothing" {
-  with_server(() => {
-    (admin, north) = set_up()
-    records = two_frames + [:marker(3), frame(3, [7])]
-    (reply, _) = tasks.all(
-      () => send(north.with_slow_body(10s), records),
-      () => {
-        wait(1s)
-        expect admin.delete("/sensors/north/key").status() == 204
-      },
-    )
-    expect reply.status() == 503 and reply.header("retry-after") != ""
-    expect send(north, records).status() == 401
-    expect stored() == [] and held() == []
   })
 }
 
