@@ -6,10 +6,10 @@ import json { Json }
 import sql { Row }
 import server/db { Page, Tx }
 import server/http { Request, Response, SignedIn }
-import server/repeats
 import server/verbs { Verbs }
 import ./access { Engineer, Paging }
 import ./backlog
+import ./retries
 import ./schema { Version }
 import ./sensors
 
@@ -81,22 +81,12 @@ fn discard(
   sensor: sensors.Name,
   version: Version,
 ) -> Response {
-  key = idempotency_key(request, engineer)
-  match db.read_committed(
+  // A late retry mustn't discard frames that have arrived since.
+  key = retries.key_of(request, whose: engineer.caller.owner(), compared: "")
+  outcome = db.read_committed(
     tx => tx.once(key, same => delete_frames(engineer, edit same, sensor, version))
-  ) {
-    :first(_) => http.empty(204)
-    :repeat(_) => http.empty(204).header("x-already-done", "1")
-    :different => fail error.conflict("that key was used for another request", code: "key_reused")
-    :running => fail repeats.still_running()
-  }
-}
-
-// A late retry mustn't discard frames that have arrived since.
-fn idempotency_key(request: Request, engineer: Engineer) -> repeats.Key? {
-  text = try request.header("idempotency-key")
-  if text.is_empty() { return none }
-  repeats.key(request, whose: engineer.caller.owner(), text, compared: "")
+  )
+  retries.answer(outcome, if_reused: "that key was used for another request", _ => http.empty(204))
 }
 
 // Returns how many there were.

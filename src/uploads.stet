@@ -5,7 +5,6 @@ import sql
 import server/api_keys_sql
 import server/db { Tx }
 import server/http
-import server/repeats
 import server/slots
 import server/verbs { Verbs }
 import ./access { HeldFrames, Readings, Sensor }
@@ -14,6 +13,7 @@ import ./decoder { Outcome }
 import ./held_rows { NewHeld }
 import ./reading_rows { NewReading }
 import ./receipt { Receipt }
+import ./retries
 import ./versions
 
 pub fn add_routes(edit router: http.Router<Text>) {
@@ -76,24 +76,15 @@ fn upload(
   }
 
   sensor = access.admit_sensor(edit tx, caller)
-  key = idempotency_key(request, sensor, body)
-  match tx.once(key, same => store_batch(edit same, sensor, body.bytes)) {
-    :first(first) => reply_with(first)
-    :repeat(first) => reply_with(first).header("x-already-done", "1")
-    :different => fail error.conflict("that key was used for another batch", code: "key_reused")
-    :running => fail repeats.still_running()
-  }
+
+  // The idempotency key belongs to the sensor. The router's own would belong to the sensor's API
+  // key, and so be forgotten when that's revoked.
+  key = retries.key_of(request, whose: "sensor {sensor.name}", compared: body.bytes)
+  outcome = tx.once(key, same => store_batch(edit same, sensor, body.bytes))
+  retries.answer(outcome, if_reused: "that key was used for another batch", reply_with)
 }
 
 fn reply_with(written: Receipt) -> http.Response { http.json(200, json.encode(written)) }
-
-// It belongs to the sensor. The router's own would belong to the sensor's API key, and so be
-// forgotten when that's revoked.
-fn idempotency_key(request: http.Request, sensor: Sensor, body: http.Body) -> repeats.Key? {
-  text = try request.header("idempotency-key")
-  if text.is_empty() { return none }
-  repeats.key(request, whose: "sensor {sensor.name}", text, compared: body.bytes, lifetime: 24h)
-}
 
 fn store_batch(edit tx: Tx, sensor: Sensor, bytes: [u8]) -> Receipt {
   // The database is sent the readings of the batch's whole frames, as this sensor's, and no others.
