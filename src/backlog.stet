@@ -7,7 +7,6 @@ import server/db { Tx }
 import server/http
 import server/row
 import ./access { Readings }
-import ./batch { Record }
 import ./late_rows { Changes, Waiting }
 import ./reading_rows { NewReading }
 import ./schema { Version }
@@ -71,8 +70,8 @@ fn decode_some(edit tx: Tx, version: Version) -> Int {
   claim before late_rows.decode(frames, used, schemas) {
     used == version
       and any lock_waiting(_, locked, _) returned found { locked == version and found == frames }
-      and any versions.named_in(_, asked) returned found {
-        asked == [Record.marker(version)] and identical(found, schemas)
+      and any versions.load_schemas(_, asked) returned found {
+        asked == [version] and identical(found, schemas)
       }
   }
 
@@ -108,7 +107,7 @@ fn decode_some(edit tx: Tx, version: Version) -> Int {
   }
 
   claim never uses db.Db except [
-    versions.named_in,
+    versions.load_schemas,
     lock_waiting,
     Tx.insert_all,
     release,
@@ -117,14 +116,14 @@ fn decode_some(edit tx: Tx, version: Version) -> Int {
 
   // No frame's contents can make it fail, so a short one doesn't cost the others their readings.
   claim if fails {
-    versions.named_in failed _
+    versions.load_schemas failed _
       or lock_waiting failed _
       or Tx.insert_all failed _
       or release failed _
       or mark_too_short failed _
   }
 
-  schemas = versions.named_in(edit tx, [:marker(version)])
+  schemas = versions.load_schemas(edit tx, [version])
   fields = schemas.get(version) else panic("a version is never removed")
   frames =
     lock_waiting(edit tx, version, min(frames_per_turn, readings_per_turn.ceil_div(fields.size)))

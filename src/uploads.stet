@@ -9,11 +9,12 @@ import server/slots
 import server/verbs { Verbs }
 import ./access { HeldFrames, Readings, Sensor }
 import ./batch { Record }
-import ./decoder { Outcome }
+import ./decoder { Outcome, Schemas }
 import ./held_rows { NewHeld }
 import ./reading_rows { NewReading }
 import ./receipt { Receipt }
 import ./retries
+import ./schema { Version }
 import ./versions
 
 pub fn add_routes(edit router: http.Router<Text>) {
@@ -107,31 +108,24 @@ fn store_batch(edit tx: Tx, sensor: Sensor, bytes: [u8]) -> Receipt {
   claim never uses db.Db except [
     Tx.insert_all,
     versions.count_registered,
-    versions.named_in,
+    versions.load_schemas,
     new_frame_ids,
   ]
 
   // No schema is loaded for a batch that names over 1,000 registered versions.
-  claim before versions.named_in(_, records) {
-    any batch.versions_named(given) returned named {
-      given == records
-        and (named.size <= 1_000 or any versions.count_registered(_, asked) returned count {
-          asked == named and count <= 1_000
-        })
+  claim before versions.load_schemas(_, named) {
+    named.size <= 1_000 or any versions.count_registered(_, asked) returned count {
+      asked == named and count <= 1_000
     }
   }
 
   // What's counted, and then decoded, is this body, with the schemas that it names.
   claim before decoder.count_readings(records, schemas) {
-    batch.encoding(records) == bytes and any versions.named_in(_, asked) returned found {
-      asked == records and identical(found, schemas)
-    }
+    batch.encoding(records) == bytes and were_loaded_for(schemas, records)
   }
 
   claim before decoder.decode(records, schemas) {
-    batch.encoding(records) == bytes and any versions.named_in(_, asked) returned found {
-      asked == records and identical(found, schemas)
-    }
+    batch.encoding(records) == bytes and were_loaded_for(schemas, records)
   }
 
   // A receipt follows one insert into each table, and describes the same outcomes.
@@ -148,7 +142,7 @@ fn store_batch(edit tx: Tx, sensor: Sensor, bytes: [u8]) -> Receipt {
   claim if fails {
     batch.parse(bytes) failed _
       or versions.count_registered failed _
-      or versions.named_in failed _
+      or versions.load_schemas failed _
       or new_frame_ids failed _
       or Tx.insert_all failed _
       or any decoder.count_readings(_, _) returned count { count > 100_000 }
@@ -158,20 +152,29 @@ fn store_batch(edit tx: Tx, sensor: Sensor, bytes: [u8]) -> Receipt {
   claim if succeeds { result.readings <= 100_000 }
 
   records = parse(bytes)
-  check_version_count(edit tx, records)
-  schemas = versions.named_in(edit tx, records)
+  named = batch.versions_named(records)
+  check_version_count(edit tx, named)
+  schemas = versions.load_schemas(edit tx, named)
   if decoder.count_readings(records, schemas) > max_readings { fail too_many_readings() }
   outcomes = decoder.decode(records, schemas)
-  stored = store(edit tx, sensor, outcomes)
-  Receipt.of(outcomes, stored, held: hold(edit tx, sensor, outcomes))
+  stored = store_readings(edit tx, sensor, outcomes)
+  Receipt.of(outcomes, stored, held: hold_frames(edit tx, sensor, outcomes))
+}
+
+// The schemas are what the database gave for the versions that the records name.
+spec fn were_loaded_for(schemas: Schemas, records: [Record]) -> Bool {
+  any batch.versions_named(given) returned named {
+    given == records and any versions.load_schemas(_, asked) returned found {
+      asked == named and identical(found, schemas)
+    }
+  }
 }
 
 // A batch's schemas are all in memory at once, and a request has no room for many more of the
 // largest.
 const max_versions = 1_000
 
-fn check_version_count(edit tx: Tx, records: [Record]) {
-  named = batch.versions_named(records)
+fn check_version_count(edit tx: Tx, named: [Version]) {
   if named.size > max_versions and versions.count_registered(edit tx, named) > max_versions {
     fail error.new(
       413,
@@ -200,8 +203,8 @@ fn parse(bytes: [u8]) -> List<Record> {
   }
 }
 
-// Returns how many readings it stored.
-fn store(edit tx: Tx, sensor: Sensor, outcomes: [Outcome]) -> Int {
+// Returns how many it stored.
+fn store_readings(edit tx: Tx, sensor: Sensor, outcomes: [Outcome]) -> Int {
   rows = reading_rows.of(sensor.name, outcomes, new_frame_ids(edit tx, outcomes.size))
   added = tx.insert_all(access.readings_from(sensor), rows)
   if added != rows.size { panic("the database adds every row") }
@@ -219,8 +222,8 @@ fn new_frame_ids(edit tx: Tx, count: Size) -> List<Int> {
   ids
 }
 
-// Returns how many frames it held.
-fn hold(edit tx: Tx, sensor: Sensor, outcomes: [Outcome]) -> Int {
+// Returns how many it held.
+fn hold_frames(edit tx: Tx, sensor: Sensor, outcomes: [Outcome]) -> Int {
   rows = held_rows.of(sensor.name, outcomes)
   added = tx.insert_all(access.held_from(sensor), rows)
   if added != rows.size { panic("the database adds every row") }

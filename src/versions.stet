@@ -8,7 +8,6 @@ import server/http { Created, SignedIn }
 import server/row
 import server/verbs { Verbs }
 import ./access { Engineer, Paging }
-import ./batch { Record }
 import ./decoder { Schemas }
 import ./schema { Field, Version }
 
@@ -74,9 +73,8 @@ pub fn count_registered(edit tx: Tx, named: [Version]) -> Int {
 // The core's other requests wait while a query's versions are parsed.
 const versions_per_query = 20
 
-// Returns the schemas that a batch's markers name, apart from any that aren't registered.
-pub fn named_in(edit tx: Tx, records: [Record]) -> Schemas {
-  named = batch.versions_named(records)
+// It leaves out any version that isn't registered.
+pub fn load_schemas(edit tx: Tx, named: [Version]) -> Schemas {
   rows = access.versions().where("version = any({named})")
   var schemas = Schemas(), wanted = db.PageRequest { limit: versions_per_query }
   loop {
