@@ -64,8 +64,7 @@ pub Migrations is db.Schema {
     db_rules.on_update("sensor_keeps_its_name", "sensor", "new.name = old.name"),
     db_rules.on_delete("sensor_is_kept", "sensor", "false"),
 
-    // Readings with the same time are sorted by id. So a held frame takes its id from the readings'
-    // counter, and the step after it leaves room for the readings that it will give.
+    // frame_ids.stet explains the ids here, in `held_frame` and in `add_reading_frame_id`.
     db.step(
       "space_reading_ids",
       "alter table reading alter column id set generated by default set increment by 1000",
@@ -98,8 +97,6 @@ pub Migrations is db.Schema {
         """,
     ),
     db.step("analyze_reading", "analyze reading").ignorable(),
-
-    // Every frame now takes an id as a held one does. This is null in an older build's readings.
     db.step("add_reading_frame_id", "alter table reading add column frame_id bigint").ignorable(),
   ]
 }

@@ -3,6 +3,7 @@ import sql
 import server/scenarios
 import server/test_db
 import ./fixtures { frame, mixed_batch, t0, unsigned }
+import ./frame_ids
 import ./scenes {
   send, session_of, sheet_of, try_registering, under_key, upload_sample, values_found,
   wait_for_decoding, with_database, with_new_key, with_server,
@@ -47,6 +48,15 @@ test "the database refuses to rewrite or delete a reading, a version or a sensor
     expect refusal_of("delete from sensor where name = 'spare'").contains("sensor_is_kept")
     expect refusal_of("truncate reading") != "accepted"
     expect all_rows() == before
+  })
+}
+
+test "the counter of ids has the step that the code relies on" {
+  with_server(() => {
+    step = test_db.rows(
+      "select seqincrement from pg_sequence where seqrelid = 'reading_id_seq'::regclass"
+    )
+    expect step == [["{frame_ids.step}"]]
   })
 }
 

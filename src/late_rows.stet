@@ -8,8 +8,7 @@ import ./decoder { DecodedFrame, Outcome, Schemas }
 import ./reading_rows { NewReading }
 import ./schema { Version }
 
-// A held frame, as it's loaded. Its id fixes its readings' ids, so they sort among those that were
-// uploaded with it, and the table's key refuses them a second time.
+// A held frame, as it's loaded.
 pub data Waiting is Row { id: Int, sensor: Text, unix_seconds: u32, payload: List<u8> }
   where payload.size <= 65_535
 

@@ -1,9 +1,11 @@
-// Turns a batch's outcomes into rows for the table of readings.
+// Turns decoded frames into rows for the table of readings, whether they were just uploaded or had
+// been held.
 
 must only panic explicitly
 
 import sql { Row }
 import ./decoder { DecodedFrame, Outcome, reading_count }
+import ./frame_ids
 
 // A number in decimal. The library writes a Text only to a text column, but has Postgres parse this
 // as a numeric, which keeps all of its digits.
@@ -21,8 +23,6 @@ pub Numeral is FromText {
   fn read(text: Str) -> Numeral? { Numeral { digits: text } }
 }
 
-// A reading's id is its frame's plus its field's position. Frames' ids are further apart than a
-// version has fields, so no other reading sorts between those of one frame.
 pub data NewReading is Row {
   id: Int,
   frame_id: Int,
@@ -34,14 +34,15 @@ pub data NewReading is Row {
   value: Numeral,
 }
 
-pub fn of(sensor: Str, outcomes: [Outcome], frame_ids: [Int]) -> List<NewReading> {
-  proved require frame_ids.size == outcomes.size
-  claim are_rows_of(result, sensor, outcomes, frame_ids) and result.size == reading_count(outcomes)
+// Returns a batch's rows. `ids` has an id for each of its frames.
+pub fn of(sensor: Str, outcomes: [Outcome], ids: [Int]) -> List<NewReading> {
+  proved require ids.size == outcomes.size
+  claim are_rows_of(result, sensor, outcomes, ids) and result.size == reading_count(outcomes)
 
   var rows = List<NewReading>()
   for at, outcome in outcomes {
     :decoded(frame) = outcome else continue
-    rows.append(of_frame(sensor, frame, frame_ids[at]))
+    rows.append(of_frame(sensor, frame, ids[at]))
   }
 
   rows
@@ -51,7 +52,7 @@ pub fn of_frame(sensor: Str, frame: DecodedFrame, frame_id: Int) -> List<NewRead
   claim are_rows_of_frame(result, sensor, frame, frame_id)
 
   List.filled_by(frame.readings.size, at => NewReading {
-    id: frame_id.checked_add(at) else panic("the counter of ids is far from its end"),
+    id: frame_ids.reading_id(frame_id, at),
     frame_id,
     sensor,
     field: frame.readings[at].field,
@@ -62,22 +63,17 @@ pub fn of_frame(sensor: Str, frame: DecodedFrame, frame_id: Int) -> List<NewRead
   })
 }
 
-// ## What's stored for a batch
+// ## What's stored
 
 // The decoded frames' rows follow each other in order, and the other frames have none.
-pub spec fn are_rows_of(
-  rows: [NewReading],
-  sensor: Str,
-  outcomes: [Outcome],
-  frame_ids: [Int],
-) -> Bool {
+pub spec fn are_rows_of(rows: [NewReading], sensor: Str, outcomes: [Outcome], ids: [Int]) -> Bool {
   last = outcomes.last() else return rows.size == 0
   earlier = outcomes[..outcomes.size - 1]
-  :decoded(frame) = last else return are_rows_of(rows, sensor, earlier, frame_ids)
-  frame_id = frame_ids.get(earlier.size) else return false
+  :decoded(frame) = last else return are_rows_of(rows, sensor, earlier, ids)
+  frame_id = ids.get(earlier.size) else return false
   start = rows.size - frame.readings.size
   start >= 0
-    and are_rows_of(rows[..start], sensor, earlier, frame_ids)
+    and are_rows_of(rows[..start], sensor, earlier, ids)
     and are_rows_of_frame(rows[start..], sensor, frame, frame_id)
 }
 

@@ -10,6 +10,7 @@ import server/verbs { Verbs }
 import ./access { HeldFrames, Readings, Sensor }
 import ./batch { Record }
 import ./decoder { Outcome, Schemas }
+import ./frame_ids
 import ./held_rows { NewHeld }
 import ./reading_rows { NewReading }
 import ./receipt { Receipt }
@@ -91,7 +92,7 @@ fn store_batch(edit tx: Tx, sensor: Sensor, bytes: [u8]) -> Receipt {
   // The database is sent the readings of the batch's whole frames, as this sensor's, and no others.
   claim before Tx.insert_all<Readings, sql.Everyone, NewReading>(_, _, items, _) {
     any decoder.decode(_, _) returned outcomes {
-      any new_frame_ids(_, _) returned ids {
+      any frame_ids.reserve(_, _) returned ids {
         reading_rows.are_rows_of(items, sensor.name, outcomes, ids)
       }
     }
@@ -109,7 +110,7 @@ fn store_batch(edit tx: Tx, sensor: Sensor, bytes: [u8]) -> Receipt {
     Tx.insert_all,
     versions.count_registered,
     versions.load_schemas,
-    new_frame_ids,
+    frame_ids.reserve,
   ]
 
   // No schema is loaded for a batch that names over 1,000 registered versions.
@@ -143,7 +144,7 @@ fn store_batch(edit tx: Tx, sensor: Sensor, bytes: [u8]) -> Receipt {
     batch.parse(bytes) failed _
       or versions.count_registered failed _
       or versions.load_schemas failed _
-      or new_frame_ids failed _
+      or frame_ids.reserve failed _
       or Tx.insert_all failed _
       or any decoder.count_readings(_, _) returned count { count > 100_000 }
       or any versions.count_registered(_, _) returned count { count > 1_000 }
@@ -205,21 +206,10 @@ fn parse(bytes: [u8]) -> List<Record> {
 
 // Returns how many it stored.
 fn store_readings(edit tx: Tx, sensor: Sensor, outcomes: [Outcome]) -> Int {
-  rows = reading_rows.of(sensor.name, outcomes, new_frame_ids(edit tx, outcomes.size))
+  rows = reading_rows.of(sensor.name, outcomes, frame_ids.reserve(edit tx, outcomes.size))
   added = tx.insert_all(access.readings_from(sensor), rows)
   if added != rows.size { panic("the database adds every row") }
   added
-}
-
-// They come from the counter that held frames' ids do, so all frames sort in order of upload.
-fn new_frame_ids(edit tx: Tx, count: Size) -> List<Int> {
-  claim if succeeds { result.size == count }
-
-  ids = tx.execute_all<Int>(
-    "select nextval('reading_id_seq') as id from generate_series(1, {count}) order by id"
-  )
-  if ids.size != count { panic("the series has a row for each frame") }
-  ids
 }
 
 // Returns how many it held.

@@ -9,6 +9,7 @@ import server/row
 import server/verbs { Verbs }
 import ./access { Engineer, Paging }
 import ./decoder { Schemas }
+import ./frame_ids
 import ./schema { Field, Version }
 
 pub fn add_routes(edit router: http.Router<Text>) {
@@ -22,7 +23,9 @@ pub fn add_routes(edit router: http.Router<Text>) {
   router.read("GET /schemas/:version", show)
 }
 
+// A frame's readings take an id for each field, and those have to end before the next frame's id.
 pub const max_fields = 500
+claim max_fields <= frame_ids.step
 
 type Fields = List<Field> where 1 <= it.size <= max_fields
 
