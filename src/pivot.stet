@@ -49,7 +49,9 @@ pub fn Pivot.add_page(edit self, page: [Reading], is_last: Bool) -> List<List<Re
   readings = @unfinished + page
   var rows = List<List<Reading>>(), start: Size = 0
   while start < readings.size {
-    end = start + @first_row_size(readings[start..])
+    rest = readings[start..]
+    size = if rest[0].frame_id is none { @guess_row_size(rest) } else { @first_frame_size(rest) }
+    end = start + size
     if end == readings.size and not is_last { break }
     rows.push(copy readings[start..end])
     start = end
@@ -59,32 +61,27 @@ pub fn Pivot.add_page(edit self, page: [Reading], is_last: Bool) -> List<List<Re
   rows
 }
 
-fn Pivot.first_row_size(self, readings: [Reading]) -> Size {
+fn Pivot.first_frame_size(self, readings: [Reading]) -> Size {
   proved require not readings.is_empty()
   claim 1 <= result <= readings.size and is_one_row(readings[..result])
   claim not splits_a_frame(readings[..result], readings[result..])
 
-  var frame_start: Size = 0
-  for at in 1..readings.size {
-    invariant frame_start < at and is_one_row(readings[..at])
-    invariant every earlier in frame_start..at {
-      @rank_of(readings[earlier]) <= @rank_of(readings[at - 1])
-    }
+  var is_filled = List.filled(@fields.size, false)
+  for at, reading in readings {
+    invariant at == 0 or is_one_row(readings[..at])
+    invariant every earlier in 0..at { is_filled.get(@rank_of(readings[earlier])) == some(true) }
 
-    (previous, reading) = (readings[at - 1], readings[at])
-    if reading.frame_id != previous.frame_id { return at }
-    if reading.sensor != previous.sensor or reading.time != previous.time { return at }
-
-    // Readings with no `frame_id` share a row until a field is repeated. It then ends where the
-    // last frame seems to start, given that a frame's readings are in the order of its fields.
-    if @position_of(reading) <= @position_of(previous) { frame_start = at }
-    if readings[..frame_start].any(earlier => earlier.field == reading.field) {
-      if reading.frame_id is not none { panic("a frame has each field once") }
-      return frame_start
-    }
+    if not may_share_a_row(reading, readings[0]) { return at }
+    position = @position_of(reading)
+    if is_filled[position] { panic("a frame has each field once") }
+    is_filled[position] = true
   }
 
   readings.size
+}
+
+fn may_share_a_row(a: Reading, b: Reading) -> Bool {
+  a.frame_id == b.frame_id and a.sensor == b.sensor and a.time == b.time
 }
 
 // Returns the cells for one row's readings.
@@ -113,6 +110,32 @@ pub fn Pivot.cells(self, row: [Reading]) -> List<Text> {
 
 fn Pivot.position_of(self, reading: Reading) -> Size {
   @positions.get(reading.field) else panic("a version's readings have only its fields")
+}
+
+// ## An older build's readings
+
+// With no `frame_id`, readings of one sensor and time share a row until a field is repeated. It
+// then ends where the last frame seems to start, given that a frame's readings are in the order of
+// its fields.
+fn Pivot.guess_row_size(self, readings: [Reading]) -> Size {
+  proved require not readings.is_empty() and readings[0].frame_id is none
+  claim 1 <= result <= readings.size and is_one_row(readings[..result])
+  claim not splits_a_frame(readings[..result], readings[result..])
+
+  var frame_start: Size = 0
+  for at in 1..readings.size {
+    invariant frame_start < at and is_one_row(readings[..at])
+    invariant every earlier in frame_start..at {
+      @rank_of(readings[earlier]) <= @rank_of(readings[at - 1])
+    }
+
+    (previous, reading) = (readings[at - 1], readings[at])
+    if not may_share_a_row(reading, previous) { return at }
+    if @position_of(reading) <= @position_of(previous) { frame_start = at }
+    if readings[..frame_start].any(earlier => earlier.field == reading.field) { return frame_start }
+  }
+
+  readings.size
 }
 
 // ## What a row is
