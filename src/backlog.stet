@@ -7,7 +7,7 @@ import server/db { Tx }
 import server/http
 import server/row
 import ./access { Readings }
-import ./late_rows { Changes, Waiting }
+import ./backlog_decoder { Changes, Waiting }
 import ./reading_rows { NewReading }
 import ./schema { Version }
 import ./versions
@@ -67,7 +67,7 @@ const frames_per_turn = 250
 // Returns how many frames stopped waiting.
 fn decode_some(edit tx: Tx, version: Version) -> Int {
   // What's decoded is the frames that were locked, with their version as an upload would load it.
-  claim before late_rows.decode(frames, used, schemas) {
+  claim before backlog_decoder.decode(frames, used, schemas) {
     used == version
       and any lock_waiting(_, locked, _) returned found { locked == version and found == frames }
       and any versions.load_schemas(_, asked) returned found {
@@ -77,29 +77,29 @@ fn decode_some(edit tx: Tx, version: Version) -> Int {
 
   // The database is sent the readings of the whole frames, each as its own sensor's, and no others.
   claim before Tx.insert_all<Readings, sql.Everyone, NewReading>(_, _, items, _) {
-    any late_rows.decode(frames, _, _) returned outcomes {
-      late_rows.are_rows_of(items, frames, outcomes)
+    any backlog_decoder.decode(frames, _, _) returned outcomes {
+      backlog_decoder.are_rows_of(items, frames, outcomes)
     }
   }
 
   // Just those frames stop being held, and only once the database has taken their readings.
   claim before release(_, ids) {
-    Tx.insert_all returned _ and any late_rows.decode(frames, _, _) returned outcomes {
-      late_rows.are_decoded(ids, frames, outcomes)
+    Tx.insert_all returned _ and any backlog_decoder.decode(frames, _, _) returned outcomes {
+      backlog_decoder.are_decoded(ids, frames, outcomes)
     }
   }
 
   // A frame is marked just when it's too short.
   claim before mark_too_short(_, ids) {
-    any late_rows.decode(frames, _, _) returned outcomes {
-      late_rows.are_too_short(ids, frames, outcomes)
+    any backlog_decoder.decode(frames, _, _) returned outcomes {
+      backlog_decoder.are_too_short(ids, frames, outcomes)
     }
   }
 
   // It only succeeds if all of that was done, with one insert. Nothing else is sent to the
   // database.
   claim if succeeds {
-    late_rows.decode.calls.size == 1
+    backlog_decoder.decode.calls.size == 1
       and Tx.insert_all.calls.size == 1
       and Tx.insert_all never failed
       and release returned _
@@ -127,7 +127,7 @@ fn decode_some(edit tx: Tx, version: Version) -> Int {
   fields = schemas.get(version) else panic("a version is never removed")
   frames =
     lock_waiting(edit tx, version, min(frames_per_turn, readings_per_turn.ceil_div(fields.size)))
-  changes = Changes.of(frames, late_rows.decode(frames, version, schemas))
+  changes = Changes.of(frames, backlog_decoder.decode(frames, version, schemas))
   added = tx.insert_all(access.late_readings(version), changes.readings)
   if added != changes.readings.size { panic("the database adds every row") }
   release(edit tx, changes.decoded)

@@ -11,7 +11,7 @@ import ./access { HeldFrames, Readings, Sensor }
 import ./batch { Record }
 import ./decoder { Outcome, Schemas }
 import ./frame_ids
-import ./held_rows { NewHeld }
+import ./held_frame_rows { NewHeld }
 import ./reading_rows { NewReading }
 import ./receipt { Receipt }
 import ./retries
@@ -101,7 +101,7 @@ fn store_batch(edit tx: Tx, sensor: Sensor, bytes: [u8]) -> Receipt {
   // It's also sent the frames whose versions aren't registered, as they came, and no others.
   claim before Tx.insert_all<HeldFrames, sql.Everyone, NewHeld>(_, _, items, _) {
     any decoder.decode(_, _) returned outcomes {
-      held_rows.are_rows_of(items, sensor.name, outcomes)
+      held_frame_rows.are_rows_of(items, sensor.name, outcomes)
     }
   }
 
@@ -214,7 +214,7 @@ fn store_readings(edit tx: Tx, sensor: Sensor, outcomes: [Outcome]) -> Int {
 
 // Returns how many it held.
 fn hold_frames(edit tx: Tx, sensor: Sensor, outcomes: [Outcome]) -> Int {
-  rows = held_rows.of(sensor.name, outcomes)
+  rows = held_frame_rows.of(sensor.name, outcomes)
   added = tx.insert_all(access.held_from(sensor), rows)
   if added != rows.size { panic("the database adds every row") }
   added
