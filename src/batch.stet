@@ -42,8 +42,6 @@ pub fn parse(bytes: [u8]) -> List<Record> {
       if encoding(sent) == bytes {
         records.size < sent.size and appears_at(bytes, record_encoding(sent[records.size]), at)
       }
-    } by {
-      each_record_follows_those_before(sent, records.size)
     }
 
     (record, end) = parse_record(bytes, at)

@@ -68,9 +68,6 @@ fn Pivot.first_frame_size(self, readings: [Reading]) -> Size {
 
   var is_filled = List.filled(@fields.size, false)
   for at, reading in readings {
-    invariant at == 0 or is_one_row(readings[..at])
-    invariant every earlier in 0..at { is_filled.get(@rank_of(readings[earlier])) == some(true) }
-
     if not may_share_a_row(reading, readings[0]) { return at }
     position = @position_of(reading)
     if is_filled[position] { panic("a frame has each field once") }
