@@ -1,14 +1,16 @@
 #!/usr/bin/env python3
 """Has two copies of the server decode held frames, after a kill, beside uploads and during a discard."""
-import contextlib, json, os, subprocess, time
+import contextlib, os, subprocess, time
 from concurrent.futures import ThreadPoolExecutor
 
-from service import add_sensor, call, download, frame, marker, pages, register, running, upload, wait_for_decoding
+from service import (
+    add_sensor, call, count, download, frame, has_readings, locking, marker, pages, register, running, sql, upload,
+    wait_for_decoding,
+)
 
 T = 1_800_000_000
 BITS = [{"name": f"f{n}", "width": 1, "signed": False, "scale": 1} for n in range(500)]
 BYTES = [{"name": name, "width": 8, "signed": False, "scale": 1} for name in "abc"]
-PSQL = ["psql", "--no-psqlrc", "--quiet", "--tuples-only", "--no-align", os.environ["DATABASE_URL"]]
 
 
 @contextlib.contextmanager
@@ -20,24 +22,6 @@ def second_copy():
             assert server.poll() is None
         finally:
             server.terminate()
-
-
-def count(rows):
-    return int(subprocess.check_output([*PSQL, "--command", f"select count(*) from {rows}"]))
-
-
-@contextlib.contextmanager
-def holding_up_discards():
-    """Locks the newest held frame. Yields a function that says whether anyone is waiting for it."""
-    with subprocess.Popen(PSQL, stdin=subprocess.PIPE, stdout=subprocess.PIPE, text=True) as session:
-        lock = "begin; select pg_backend_pid() from held_frame order by id desc limit 1 for update;"
-        print(lock, file=session.stdin, flush=True)
-        pid = int(session.stdout.readline())
-        yield lambda: count(f"pg_stat_activity where {pid} = any(pg_blocking_pids(pid))") > 0
-
-
-def has_readings(admin, sensor):
-    return json.loads(call("GET", f"/readings?sensor={sensor}&limit=1", admin))["items"] != []
 
 
 def hold_and_kill():
@@ -85,7 +69,8 @@ def check_discarding_a_long_backlog(admin):
         assert [receipt["readings"] for receipt in receipts] == [3] * 4
     assert pages(admin, "/held")[0]["waiting"] > 0
 
-    with ThreadPoolExecutor(1) as pool, holding_up_discards() as is_held_up:
+    # A lock on the newest held frame holds the discard up.
+    with ThreadPoolExecutor(1) as pool, locking("held_frame order by id desc limit 1") as is_held_up:
         discard = pool.submit(call, "DELETE", "/held/stolen/5", admin, status=204)
         while not is_held_up():
             assert not discard.done(), discard.result()
@@ -93,8 +78,7 @@ def check_discarding_a_long_backlog(admin):
 
         # The discard doesn't lock this frame, so a turn would mark it as too short.
         before = count("reading where version = 5")
-        add = "insert into held_frame (sensor, version, unix_seconds, payload) values ('south', 5, 0, '')"
-        subprocess.check_call([*PSQL, "--command", add])
+        sql("insert into held_frame (sensor, version, unix_seconds, payload) values ('south', 5, 0, '')")
         time.sleep(2)
         assert count("held_frame where too_short") == 0, "the version is paused"
 

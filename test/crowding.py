@@ -1,27 +1,13 @@
 #!/usr/bin/env python3
 """One sensor sends 32 of the largest batches at once, which reach all of the server's cores, and
 later stalls partway through five bodies. It mustn't hold up another sensor, or itself."""
-import contextlib, http.client, json, os, subprocess
+import contextlib, http.client, json, os
 from concurrent.futures import ThreadPoolExecutor, as_completed
 
-from service import add_sensor, call, frame, marker, register, running, upload
+from service import add_sensor, call, count, frame, locking, marker, register, running, send, upload
 
 FIELDS = [{"name": f"f{n}", "width": 1, "signed": False, "scale": "1"} for n in range(500)]
 LARGEST, SMALL = marker(1) + frame(1, bytes(63)) * 200, marker(1) + frame(2, bytes(63))
-PSQL = ["psql", "--no-psqlrc", "--quiet", "--tuples-only", "--no-align", os.environ["DATABASE_URL"]]
-
-
-def count_readings(sensor):
-    return int(subprocess.check_output([*PSQL, "--command", f"select count(*) from reading where sensor = '{sensor}'"]))
-
-
-@contextlib.contextmanager
-def holding_up(sensor):
-    """Locks the row that the sensor's readings refer to, so that none of its uploads can end."""
-    with subprocess.Popen(PSQL, stdin=subprocess.PIPE, stdout=subprocess.PIPE, text=True) as session:
-        print(f"begin; select name from sensor where name = '{sensor}' for update;", file=session.stdin, flush=True)
-        assert session.stdout.readline().strip() == sensor
-        yield
 
 
 def begin_upload(key, idempotency_key, start, size):
@@ -36,7 +22,8 @@ def check_flood(north, south):
         return n, begin_upload(north, f"b{n}", LARGEST, len(LARGEST)).getresponse()
 
     with ThreadPoolExecutor(32) as pool:
-        with holding_up("north"):
+        # The sensor's readings refer to this row, so none of its uploads can end.
+        with locking("sensor where name = 'north'"):
             replies = (done.result() for done in as_completed([pool.submit(send, n) for n in range(32)]))
             refused = [next(replies) for _ in range(28)]
             statuses = {(reply.status, reply.getheader("retry-after")) for _, reply in refused}
@@ -44,9 +31,9 @@ def check_flood(north, south):
             assert upload(south, SMALL)["readings"] == 500
         assert [reply.status for _, reply in replies] == [200] * 4
 
-    assert count_readings("north") == 400_000
+    assert count("reading where sensor = 'north'") == 400_000
     assert upload(north, SMALL, f"b{refused[0][0]}")["readings"] == 500, "its idempotency key wasn't used up"
-    assert count_readings("north") == 400_500
+    assert count("reading where sensor = 'north'") == 400_500
 
 
 def check_stalled_bodies(north):

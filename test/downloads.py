@@ -1,9 +1,9 @@
 #!/usr/bin/env python3
 """Holds up a download by not reading it, and meanwhile uploads more or stops the server."""
-import csv, http.client, io, os, signal, socket
+import http.client, os, signal, socket
 from datetime import datetime
 
-from service import add_sensor, frame, marker, register, running, upload
+from service import add_sensor, frame, marker, register, running, sheet_of, upload
 
 # The file is some 30 MB, which is far more than the sockets' buffers hold.
 FIELDS = [{"name": "\N{THERMOMETER}" * 62 + f"{n:02}", "width": 8, "signed": False, "scale": "1"} for n in range(100)]
@@ -32,7 +32,7 @@ def check_uploads_meanwhile(admin, key):
     # These times are before the download's place, at it and after it, and half tie with stored ones.
     later_times = range(0, 2_000, 25)
     upload(key, frames(later_times, 2))
-    rows = list(csv.reader(io.StringIO(reply.read().decode("utf-8-sig"))))[1:]
+    rows = sheet_of(reply.read())[1:]
     found = [(int(datetime.strptime(row[2], "%Y-%m-%dT%H:%M:%S.%f%z").timestamp()), int(row[3]), row[1]) for row in rows]
 
     def readings(times, number):

@@ -5,7 +5,7 @@ and effort_analyzed.py run it."""
 import re
 from urllib.parse import quote
 
-from service import add_sensor, call, register, sql
+from service import add_sensor, call, count, register, sql
 
 FRAMES_PER_PAGE = 5_000 // 8
 EACH_MINUTE, STUCK = "1800000000 + 60 * n", "0"
@@ -48,19 +48,19 @@ def read_so_far():
     counts = sql("""
         select seq_tup_read + idx_tup_fetch, idx_blks_read + idx_blks_hit
         from pg_stat_user_tables join pg_statio_user_tables using (relid) where relid = 'reading'::regclass""")
-    return [int(count) for count in counts.split("|")]
+    return [int(number) for number in counts.split("|")]
 
 
 def wasteful_downloads(admin):
     """Yields those that read more than three passes over the table would, or two over its largest index."""
-    table_rows = int(sql("select count(*) from reading"))
+    table_rows = count("reading")
     index_blocks = int(sql("select pg_relation_size('reading_by_version') / current_setting('block_size')::int"))
     expected_lines = {}
     for text in FILTERS:
         condition = re.sub(r"\d{4}-[-\d]+(T[:\d]+Z)?", lambda time: f"'{time[0]}{'' if time[1] else 'T00:00Z'}'", text)
         counts = f"select count(*), count(distinct frame_id) filter (where version = 2) from reading where {condition}"
-        for path, count in zip(["/readings.csv", "/schemas/2/readings.csv"], sql(counts).split("|")):
-            expected_lines[path, text] = 1 + int(count)
+        for path, rows in zip(["/readings.csv", "/schemas/2/readings.csv"], sql(counts).split("|")):
+            expected_lines[path, text] = 1 + int(rows)
 
     after = read_so_far()
     for (path, text), lines in expected_lines.items():

@@ -1,11 +1,13 @@
 #!/usr/bin/env python3
 """Sends the largest schema, saved search, batches, filter, rows and held frames that the limits allow, and revokes a busy key."""
-import itertools, json, os, subprocess, time
+import itertools, json, time
 from concurrent.futures import ThreadPoolExecutor
 from urllib.parse import quote
 
-from service import add_sensor, call, download, download_by_field, frame, marker, pages, register, running, upload
-from service import wait_for_decoding
+from service import (
+    add_sensor, call, download, download_by_field, frame, has_readings, marker, pages, register, running, send, sql,
+    upload, wait_for_decoding,
+)
 
 MAX_BODY, MAX_READINGS = 65_536, 100_000
 LONGEST_SCALE = "0.000000000000000000123456789012345678"
@@ -74,12 +76,11 @@ def check_largest_batches(admin):
 def check_most_cells(admin):
     """A filter leaves one reading in each of the widest rows, for more than a page."""
     register(admin, 4, one_bit_fields(500, "x" * 61))
-    readings = f"""
-        insert into reading (sensor, field, time, version, raw, value)
-        select '{"s" * 64}', '{"x" * 61}499', to_timestamp(n), 4, -1, -{LONGEST_SCALE} from generate_series(1, 12000) n"""
 
-    # Uploading them with the rest of their frames would take minutes.
-    subprocess.run(["psql", "--no-psqlrc", "--quiet", os.environ["DATABASE_URL"], "--command", readings], check=True)
+    # Uploading these with the rest of their frames would take minutes.
+    sql(f"""
+        insert into reading (sensor, field, time, version, raw, value)
+        select '{"s" * 64}', '{"x" * 61}499', to_timestamp(n), 4, -1, -{LONGEST_SCALE} from generate_series(1, 12000) n""")
     rows = download_by_field(admin, 4, f"field={'x' * 61}499")[1:]
     assert len(rows) == 12_000 and all(row[2:] == [""] * 499 + [f"-{LONGEST_SCALE}"] for row in rows)
 
@@ -111,14 +112,13 @@ def check_revoking_a_busy_key(admin):
 
     def flood(_):
         for _ in range(300):
-            try:
-                upload(key, marker(1) + frame(3, bytes(63)) * 4)
-            except AssertionError as refusal:
-                return refusal.args[0][2]
+            status, _ = send("POST", "/batches", key, marker(1) + frame(3, bytes(63)) * 4)
+            if status != 200:
+                return status
 
     with ThreadPoolExecutor(4) as pool:
         statuses = pool.map(flood, range(4))
-        while not json.loads(call("GET", "/readings?sensor=stolen&limit=1", admin))["items"]:
+        while not has_readings(admin, "stolen"):
             time.sleep(0.05)
         call("DELETE", "/sensors/stolen/key", admin, status=204)
         stored = len(download(admin, "sensor=stolen"))

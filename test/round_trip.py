@@ -8,7 +8,9 @@ from datetime import datetime, timezone
 from decimal import Context, Decimal, Inexact
 from urllib.parse import quote
 
-from service import add_sensor, download, download_by_field, frame, marker, pages, register, running, upload, wait_for_decoding
+from service import (
+    add_sensor, download, download_by_field, frame, marker, pages, register, running, upload, wait_for_decoding,
+)
 
 SCALES = ["1", "0.1", "0.0625", "250", "0.000000000000000001", "123456789.123456789", "9223372036854775807"]
 EXACT = Context(prec=100, traps=[Inexact])

@@ -1,11 +1,12 @@
-"""Starts the built program for the scripts beside this file, and calls it."""
+"""Starts the built program for the scripts beside this file, calls it, and reaches into its database."""
 import contextlib, csv, io, json, os, struct, subprocess, time, urllib.error, urllib.request
 
 PASSWORD = "a password for the scripts"
+PSQL = ["psql", "--no-psqlrc", "--quiet", "--tuples-only", "--no-align", os.environ["DATABASE_URL"]]
 
 
-def call(method, path, token=None, body=None, status=200, idempotency_key=None):
-    """Sends bytes as they are and anything else as JSON, which a str already is. Returns the reply's bytes."""
+def send(method, path, token=None, body=None, idempotency_key=None):
+    """Sends bytes as they are and anything else as JSON, which a str already is. Returns the reply's status and bytes."""
     headers = {"authorization": f"Bearer {token}"} if token else {}
     if idempotency_key:
         headers["idempotency-key"] = idempotency_key
@@ -19,8 +20,13 @@ def call(method, path, token=None, body=None, status=200, idempotency_key=None):
         reply = urllib.request.urlopen(request, timeout=300)
     except urllib.error.HTTPError as refusal:
         reply = refusal
-    content = reply.read()
-    assert reply.status == status, (method, path, reply.status, content[:300])
+    return reply.status, reply.read()
+
+
+def call(method, path, token=None, body=None, status=200, idempotency_key=None):
+    """Like `send`, but checks the reply's status, and returns only its bytes."""
+    found, content = send(method, path, token, body, idempotency_key)
+    assert found == status, (method, path, found, content[:300])
     return content
 
 
@@ -44,8 +50,23 @@ def running():
 
 def sql(statements):
     """Returns what the last one selects."""
-    psql = ["psql", "--no-psqlrc", "--quiet", "--tuples-only", "--no-align", os.environ["DATABASE_URL"]]
-    return subprocess.check_output([*psql, "--command", statements], text=True).strip()
+    return subprocess.check_output([*PSQL, "--command", statements], text=True).strip()
+
+
+def count(rows):
+    """`rows` is what follows `from` in a query."""
+    return int(sql(f"select count(*) from {rows}"))
+
+
+@contextlib.contextmanager
+def locking(rows):
+    """Keeps the rows locked, and fails if there are none. Yields a function that says whether anyone is waiting for them."""
+    with subprocess.Popen(PSQL, stdin=subprocess.PIPE, stdout=subprocess.PIPE, text=True) as session:
+        lock = f"begin; select pg_backend_pid(), count(*) from (select from {rows} for update) locked;"
+        print(lock, file=session.stdin, flush=True)
+        pid, locked = map(int, session.stdout.readline().split("|"))
+        assert locked > 0, rows
+        yield lambda: count(f"pg_stat_activity where {pid} = any(pg_blocking_pids(pid))") > 0
 
 
 def register(admin, version, fields):
@@ -68,6 +89,10 @@ def frame(seconds, payload):
 
 def upload(key, batch, idempotency_key=None):
     return json.loads(call("POST", "/batches", key, batch, idempotency_key=idempotency_key))
+
+
+def has_readings(token, sensor):
+    return json.loads(call("GET", f"/readings?sensor={sensor}&limit=1", token))["items"] != []
 
 
 def sheet_of(content):
