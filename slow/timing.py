@@ -3,9 +3,9 @@ import hashlib, pathlib, random, sys, time
 from concurrent.futures import ThreadPoolExecutor
 
 sys.path.append(str(pathlib.Path(__file__).resolve().parent.parent / "test"))
-from service import add_sensor, call, frame, marker, register, running, sql, upload
+from service import add_sensor, call, fields_named, frame, marker, register, running, sql, upload
 
-FIELDS = [{"name": f"f{n}", "width": 8, "signed": False, "scale": 1} for n in range(8)]
+FIELDS = fields_named([f"f{n}" for n in range(8)], width=8)
 DOWNLOADS = ["/readings.csv", "/schemas/2/readings.csv"]
 MINUTES = range(1_800_000_000, 1_800_000_000 + 60 * 60_000, 60)
 

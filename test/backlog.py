@@ -4,13 +4,13 @@ import contextlib, os, subprocess, time
 from concurrent.futures import ThreadPoolExecutor
 
 from service import (
-    add_sensor, call, count, download, frame, has_readings, locking, marker, pages, register, running, sql, upload,
-    wait_for_decoding,
+    add_sensor, call, count, download, fields_named, frame, has_readings, locking, marker, pages, register, running,
+    sql, upload, wait_for_decoding,
 )
 
 T = 1_800_000_000
-BITS = [{"name": f"f{n}", "width": 1, "signed": False, "scale": 1} for n in range(500)]
-BYTES = [{"name": name, "width": 8, "signed": False, "scale": 1} for name in "abc"]
+BITS = fields_named([f"f{n}" for n in range(500)], width=1)
+BYTES = fields_named("abc", width=8)
 
 
 @contextlib.contextmanager

@@ -5,9 +5,9 @@ import random, struct, time
 from concurrent.futures import ThreadPoolExecutor
 from urllib.parse import quote
 
-from service import add_sensor, download_by_field, frame, marker, register, running, upload
+from service import add_sensor, download_by_field, fields_named, frame, marker, register, running, upload
 
-FIELDS = [{"name": name, "width": 32, "signed": False, "scale": 1} for name in "abc"]
+FIELDS = fields_named("abc", width=32)
 BATCHES, FRAMES = 12, 2_000
 
 
@@ -66,7 +66,7 @@ def check_four_batches_at_once(admin, north):
 
 
 def check_one_batch_twice_at_once(admin, north):
-    register(admin, 2, [{"name": name, "width": 8, "signed": False, "scale": 1} for name in "ab"])
+    register(admin, 2, fields_named("ab", width=8))
     times = range(1_800_000_000, 1_800_006_000)
     upload_at_once(north, [marker(2) + b"".join(frame(seconds, b"\x09\x01") for seconds in times)] * 2)
     shown = [time.strftime("%Y-%m-%dT%H:%M:%S.000Z", time.gmtime(seconds)) for seconds in times]

@@ -4,9 +4,9 @@ later stalls partway through five bodies. It mustn't hold up another sensor, or 
 import contextlib, http.client, json, os
 from concurrent.futures import ThreadPoolExecutor, as_completed
 
-from service import add_sensor, call, count, frame, locking, marker, register, running, send, upload
+from service import add_sensor, call, count, fields_named, frame, locking, marker, register, running, send, upload
 
-FIELDS = [{"name": f"f{n}", "width": 1, "signed": False, "scale": "1"} for n in range(500)]
+FIELDS = fields_named([f"f{n}" for n in range(500)], width=1)
 LARGEST, SMALL = marker(1) + frame(1, bytes(63)) * 200, marker(1) + frame(2, bytes(63))
 
 

@@ -3,10 +3,10 @@
 import http.client, os, signal, socket
 from datetime import datetime
 
-from service import add_sensor, frame, marker, register, running, sheet_of, upload
+from service import add_sensor, fields_named, frame, marker, register, running, sheet_of, upload
 
 # The file is some 30 MB, which is far more than the sockets' buffers hold.
-FIELDS = [{"name": "\N{THERMOMETER}" * 62 + f"{n:02}", "width": 8, "signed": False, "scale": "1"} for n in range(100)]
+FIELDS = fields_named(["\N{THERMOMETER}" * 62 + f"{n:02}" for n in range(100)], width=8)
 FIRST_TIMES = range(0, 2_000, 2)
 
 

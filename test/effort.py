@@ -5,7 +5,7 @@ and effort_analyzed.py run it."""
 import re
 from urllib.parse import quote
 
-from service import add_sensor, call, count, register, sql
+from service import add_sensor, call, count, fields_named, register, sql
 
 FRAMES_PER_PAGE = 5_000 // 8
 EACH_MINUTE, STUCK = "1800000000 + 60 * n", "0"
@@ -74,7 +74,7 @@ def wasteful_downloads(admin):
 def fill(admin):
     sql("alter table reading set (autovacuum_enabled = false)")
     for version in [1, 2]:
-        register(admin, version, [{"name": f"{version}.{n}", "width": 8, "signed": False, "scale": 1} for n in range(8)])
+        register(admin, version, fields_named([f"{version}.{n}" for n in range(8)], width=8))
     store(admin, "old", 1, EACH_MINUTE)
     sql("analyze reading")
 

@@ -5,16 +5,15 @@ from concurrent.futures import ThreadPoolExecutor
 from urllib.parse import quote
 
 from service import (
-    add_sensor, call, download, download_by_field, frame, has_readings, marker, pages, register, running, send, sql,
-    upload, wait_for_decoding,
+    LONGEST_SCALE, add_sensor, call, download, download_by_field, fields_named, frame, has_readings, longest_names,
+    marker, pages, register, running, send, sql, upload, wait_for_decoding,
 )
 
 MAX_BODY, MAX_READINGS = 65_536, 100_000
-LONGEST_SCALE = "0.000000000000000000123456789012345678"
 
 
-def one_bit_fields(count, name_start):
-    return [{"name": f"{name_start}{n:03}", "width": 1, "signed": True, "scale": LONGEST_SCALE} for n in range(count)]
+def one_bit_fields(how_many, padding):
+    return fields_named(longest_names(how_many, padding), width=1, signed=True, scale=LONGEST_SCALE)
 
 
 def filled_with(version, record):
@@ -26,10 +25,7 @@ def check_largest_json(admin):
     characters = ["x", '"', "\x01", "\N{DEGREE SIGN}", "\N{THERMOMETER}"]
     spellings = [{"ensure_ascii": False, "separators": (",", ":")}, {"ensure_ascii": True, "indent": 8}]
     for version, (character, spelling) in enumerate(itertools.product(characters, spellings), 65_000):
-        fields = [
-            {"name": f"{n:03}".rjust(64, character), "width": 64, "signed": False, "scale": LONGEST_SCALE}
-            for n in range(500)
-        ]
+        fields = fields_named(longest_names(500, character), width=64, scale=LONGEST_SCALE)
         schema = {"version": version, "fields": fields}
         call("POST", "/schemas", admin, json.dumps(schema, **spelling), 201)
         assert json.loads(call("GET", "/schemas", admin))["items"][-1] == schema
@@ -43,8 +39,8 @@ def check_largest_json(admin):
 
 
 def check_largest_batches(admin):
-    register(admin, 1, one_bit_fields(500, "x" * 61))
-    register(admin, 2, one_bit_fields(200, "\N{THERMOMETER}" * 61))
+    register(admin, 1, one_bit_fields(500, "x"))
+    register(admin, 2, one_bit_fields(200, "\N{THERMOMETER}"))
     name = "s" * 64
     key = add_sensor(admin, name)
     (widest, longest_names) = (frame(1, b"\xff" * 63), frame(2, b"\xff" * 25))
@@ -75,7 +71,7 @@ def check_largest_batches(admin):
 
 def check_most_cells(admin):
     """A filter leaves one reading in each of the widest rows, for more than a page."""
-    register(admin, 4, one_bit_fields(500, "x" * 61))
+    register(admin, 4, one_bit_fields(500, "x"))
 
     # Uploading these with the rest of their frames would take minutes.
     sql(f"""
@@ -97,7 +93,7 @@ def check_largest_held(admin):
     for _ in range(260):
         assert upload(key, marker(3) + frame(1, longest))["held"] == 1
     assert [item["payload"] for item in pages(admin, f"/held/{name}/3")] == [longest.hex()] * 260
-    register(admin, 3, [{"name": "first", "width": 16, "signed": False, "scale": 1}])
+    register(admin, 3, fields_named(["first"], width=16))
     wait_for_decoding(admin)
     assert [row[3] for row in download(admin, f"sensor={name}")] == ["1"] * 260
 

@@ -4,12 +4,9 @@
 import json
 from concurrent.futures import ThreadPoolExecutor
 
-from service import add_sensor, call, frame, marker, register, running, upload
+from service import LONGEST_SCALE, add_sensor, call, fields_named, frame, longest_names, marker, register, running, upload
 
-FIELDS = [
-    {"name": "\N{THERMOMETER}" * 61 + f"{n:03}", "width": 1, "signed": True, "scale": "0.000000000000000000123456789012345678"}
-    for n in range(500)
-]
+FIELDS = fields_named(longest_names(500), width=1, signed=True, scale=LONGEST_SCALE)
 VERSIONS, FRAME = range(200), frame(1, b"\xff" * 63)
 
 MOST_READINGS = marker(0) + FRAME * 936

@@ -3,15 +3,17 @@
 import json
 from concurrent.futures import ThreadPoolExecutor
 
-from service import add_sensor, call, download, frame, marker, pages, register, running, sql, upload
+from service import (
+    LONGEST_SCALE, add_sensor, call, download, fields_named, frame, longest_names, marker, pages, register, running,
+    sql, upload,
+)
 
 T = 1_800_000_000
 
 
 def register_copies(admin, versions, width, scale):
     """Registering each by its own request would take much longer."""
-    names = ["\N{THERMOMETER}" * 61 + f"{n:03}" for n in range(500)]
-    register(admin, versions[0], [{"name": name, "width": width, "signed": True, "scale": scale} for name in names])
+    register(admin, versions[0], fields_named(longest_names(500), width, signed=True, scale=scale))
     sql(f"""
         insert into schema_version select n, fields
         from schema_version, generate_series({versions[1]}, {versions[-1]}) n where version = {versions[0]}""")
@@ -31,7 +33,7 @@ with running() as (_, admin):
     assert upload(key, markers(range(1_000)) + frame(T, bytes(500)))["readings"] == 500
 
     # One batch can be at every limit together.
-    register_copies(admin, range(3_000, 4_000), 1, "0.000000000000000000123456789012345678")
+    register_copies(admin, range(3_000, 4_000), 1, LONGEST_SCALE)
     fullest = markers(range(3_000, 4_000)) + frame(T, b"\xff" * 63) * 200 + marker(9_999)
     held = (65_536 - len(fullest)) // len(frame(T, b""))
     assert upload(key, fullest + frame(T, b"") * held) == {"frames": 200 + held, "readings": 100_000, "held": held, "rejected": []}

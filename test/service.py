@@ -2,6 +2,7 @@
 import contextlib, csv, io, json, os, struct, subprocess, time, urllib.error, urllib.request
 
 PASSWORD = "a password for the scripts"
+LONGEST_SCALE = "0.000000000000000000123456789012345678"
 PSQL = ["psql", "--no-psqlrc", "--quiet", "--tuples-only", "--no-align", os.environ["DATABASE_URL"]]
 
 
@@ -67,6 +68,15 @@ def locking(rows):
         pid, locked = map(int, session.stdout.readline().split("|"))
         assert locked > 0, rows
         yield lambda: count(f"pg_stat_activity where {pid} = any(pg_blocking_pids(pid))") > 0
+
+
+def fields_named(names, width, signed=False, scale=1):
+    return [{"name": name, "width": width, "signed": signed, "scale": scale} for name in names]
+
+
+def longest_names(how_many, padding="\N{THERMOMETER}"):
+    """Returns names of 64 characters, which end in 000, 001 and so on."""
+    return [f"{n:03}".rjust(64, padding) for n in range(how_many)]
 
 
 def register(admin, version, fields):
