@@ -9,6 +9,7 @@ from service import add_sensor, download_by_field, fields_named, frame, marker, 
 
 FIELDS = fields_named("abc", width=32)
 BATCHES, FRAMES = 12, 2_000
+LONGEST_IN = 498  # A search can make 499 comparisons, and the `in` itself counts as one.
 
 
 def batch(number):
@@ -43,9 +44,9 @@ def check_downloading_meanwhile(admin):
 def check_drawn_filters(admin):
     """Each leaves a different part of each of 200 neighboring frames."""
     rng = random.Random(1)
-    for _ in range(10):
+    for size in [LONGEST_IN] + [rng.randint(1, LONGEST_IN) for _ in range(10)]:
         start = rng.randrange(3 * FRAMES * BATCHES - 600)
-        kept = set(rng.sample(range(start, start + 600), rng.randint(1, 499)))
+        kept = set(rng.sample(range(start, start + 600), size))
         query = "filter=" + quote(f"raw in ({','.join(map(str, kept))})")
         assert values_found(admin, query, lambda value: value in kept) == kept
 
