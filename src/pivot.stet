@@ -66,12 +66,21 @@ fn Pivot.first_frame_size(self, readings: [Reading]) -> Size {
   claim 1 <= result <= readings.size and is_one_row(readings[..result])
   claim not splits_a_frame(readings[..result], readings[result..])
 
-  var is_filled = List.filled(@fields.size, false)
-  for at, reading in readings {
-    if not may_share_a_row(reading, readings[0]) { return at }
-    position = @position_of(reading)
-    if is_filled[position] { panic("a frame has each field once") }
-    is_filled[position] = true
+  var is_in_order = true
+  for at in 1..readings.size {
+    invariant is_one_row(readings[..at])
+    invariant if is_in_order {
+      every earlier in 0..at { @rank_of(readings[earlier]) <= @rank_of(readings[at - 1]) }
+    }
+
+    (previous, reading) = (readings[at - 1], readings[at])
+    if not may_share_a_row(reading, previous) { return at }
+
+    // No field can be a repeat while they're in order, which saves looking back.
+    if @position_of(reading) <= @position_of(previous) { is_in_order = false }
+    if not is_in_order and readings[..at].any(earlier => earlier.field == reading.field) {
+      panic("a frame has each field once")
+    }
   }
 
   readings.size
