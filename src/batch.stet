@@ -30,6 +30,7 @@ pub fn parse(bytes: [u8]) -> List<Record> {
 
   var records = List<Record>(), at: Size = 0
   while at < bytes.size {
+    // The records so far spell the bytes so far.
     invariant encoding(records) == bytes[..at]
     invariant every sent: List<Record> {
       if encoding(sent) == bytes {

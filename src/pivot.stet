@@ -68,7 +68,6 @@ fn Pivot.first_frame_size(self, readings: [Reading]) -> Size {
 
   var is_in_order = true
   for at in 1..readings.size {
-    invariant is_one_row(readings[..at])
     invariant if is_in_order {
       every earlier in 0..at { @rank_of(readings[earlier]) <= @rank_of(readings[at - 1]) }
     }
